@@ -1,0 +1,41 @@
+// A registry of robot models and taught poses, which checks each pose against its model's coupled
+// limits. Any number of copies can share the database. NOTES.md has the rules that must hold.
+
+import cores
+import settings
+import system
+import server/account
+import server/config
+import server/db { Db }
+import server/http
+import server/session
+import server/session_sql
+import ./accounts
+import ./database
+
+fn add_routes(edit router: http.Router<Text>) {
+  accounts.add_routes(edit router)
+  router.health("/healthz", () => true)
+}
+
+// HOSTS lists the names that the server answers to, and DATABASE_URL names the database.
+fn main() {
+  system.private_file_modes()
+  host = settings.host("HOST") else "127.0.0.1"
+  port = settings.port("PORT") else 8080
+  http_config = http.Config { max_body: 65_536 }
+
+  // Check the settings first, since a migration can't be undone.
+  session.bearer_only()
+  http_config.validate(host)
+  account.reserve_hash_memory()
+
+  var opened = db.open_from_settings(db.all_read_committed())
+  opened.migrate<database.Migrations>()
+
+  with Db = opened, session.Sessions = session_sql.in_db() {
+    cores.each(config.core_count(port), _ => {
+      http.serve(host, port, http_config, accounts.sign_in, http.json_errors, add_routes)
+    })
+  }
+}
