@@ -3,8 +3,11 @@ must only panic explicitly
 
 import json { Json }
 
-// In millidegrees. That's some 2,700 turns each way, and keeps the product of two spans in an Int.
-pub type Angle = Int where -1_000_000_000 <= it <= 1_000_000_000
+// That's some 2,700 turns each way, and keeps the product of two spans in an Int.
+const max_angle = 1_000_000_000
+
+// In millidegrees.
+pub type Angle = Int where -max_angle <= it <= max_angle
 
 // The joint's limits when its driver is `at` this angle.
 pub data Breakpoint is Json { at: Angle, lower: Angle, upper: Angle }
@@ -13,6 +16,12 @@ pub data Breakpoint is Json { at: Angle, lower: Angle, upper: Angle }
 pub data Range { lower: Angle, upper: Angle }
 
 pub spec fn Range.has(self, angle: Int) -> Bool { @lower <= angle <= @upper }
+
+pub const unlimited = Range { lower: -max_angle, upper: max_angle }
+
+pub fn Range.within(self, other: Range) -> Range {
+  Range { lower: max(@lower, other.lower), upper: min(@upper, other.upper) }
+}
 
 pub spec fn is_sound(points: [Breakpoint]) -> Bool {
   points.size > 0
