@@ -23,7 +23,7 @@ fn main() {
   system.private_file_modes()
   host = settings.host("HOST") else "127.0.0.1"
   port = settings.port("PORT") else 8080
-  http_config = http.Config { max_body: 65_536 }
+  http_config = http.Config { max_body: 65_536, staff_role: accounts.operator_role }
 
   // Check the settings first, since a migration can't be undone.
   session.bearer_only()
@@ -34,6 +34,7 @@ fn main() {
   opened.migrate<database.Migrations>()
 
   with Db = opened, session.Sessions = session_sql.in_db() {
+    accounts.add_operator()
     cores.each(config.core_count(port), _ => {
       http.serve(host, port, http_config, accounts.sign_in, http.json_errors, add_routes)
     })
