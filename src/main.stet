@@ -12,14 +12,16 @@ import server/session
 import server/session_sql
 import ./accounts
 import ./database
+import ./integrators
 
 fn add_routes(edit router: http.Router<Text>) {
   accounts.add_routes(edit router)
+  integrators.add_routes(edit router)
   router.health("/healthz", () => true)
 }
 
 // HOSTS lists the names that the server answers to, and DATABASE_URL names the database.
-fn main() {
+pub fn main() {
   system.private_file_modes()
   host = settings.host("HOST") else "127.0.0.1"
   port = settings.port("PORT") else 8080

@@ -1,0 +1,49 @@
+// Helpers for the tests that run the real server beside an empty database, on a simulated network
+// and clock.
+import json
+import keys { FakeKeys }
+import server/db { Schema }
+import server/scenarios { TestClient, anonymous, as_user }
+import server/test_db
+import ./database
+import ./main
+
+// The test database accepts any client, so its password is empty.
+pub fn database_password() -> FakeKeys { FakeKeys.with_keys([("DATABASE_URL", "".bytes)]) }
+
+pub fn with_server(scene: fn()) {
+  operator = ["OPERATOR_NAME=operator", "OPERATOR_PASSWORD=operator's long password"]
+  test_db.run(main.main, database.Migrations.steps, settings: operator, scene)
+}
+
+pub fn login(name: Str) -> Text {
+  json.object().put("name", name).put("password", "{name}'s long password").finish()
+}
+
+pub fn logged_in(name: Str) -> TestClient {
+  as_user(name).with_login(anonymous().post("/session", login(name)))
+}
+
+pub data User { id: Text, client: TestClient }
+
+pub fn signed_up(name: Str) -> User {
+  opened = anonymous().post("/accounts", login(name))
+  User { id: opened.text_at("id"), client: as_user(name).with_login(opened) }
+}
+
+// An integrator. Its routes begin with `path`.
+pub data Firm { path: Text, admin: TestClient, admin_id: Text }
+
+pub fn add_firm(name: Str) -> Firm {
+  admin = signed_up("{name}-admin")
+  body = json.object().put("name", name).put("admin_id", admin.id).finish()
+  id = logged_in("operator").post("/integrators", body).text_at("id")
+  Firm { path: "/integrators/{id}", admin: admin.client, admin_id: admin.id }
+}
+
+pub fn Firm.hire(self, name: Str, role: Str) -> User {
+  user = signed_up(name)
+  body = json.object().put("role", role).finish()
+  expect @admin.put("{@path}/people/{user.id}", body).status() == 204
+  user
+}
