@@ -4,6 +4,7 @@
 import error
 import json { Json }
 import sql { Row }
+import uuid { Uuid }
 import server/db { Tx }
 import server/http { SignedIn, Staff }
 import server/members_sql
@@ -25,13 +26,24 @@ data InIntegrator { integrator: Text }
 
 // Someone in any role at the integrator that the path names. Everyone else gets 404. In a change
 // this also locks the integrator, so its people's writes take turns.
-pub check Colleague { integrator: owned.Tenant, role: Role }
+pub check Colleague { integrator: owned.Tenant }
 
 pub Colleague is verbs.Caller<Text> {
   checks = ["colleague"]
 
   fn admit(take by: SignedIn<Text>, given: InIntegrator, edit tx: Tx) -> Colleague {
     admit_as(Role.all, by, given, edit tx)
+  }
+}
+
+// An engineer or an admin.
+pub check Engineer { pub colleague: Colleague }
+
+pub Engineer is verbs.Caller<Text> {
+  checks = ["colleague", "not quality"]
+
+  fn admit(take by: SignedIn<Text>, given: InIntegrator, edit tx: Tx) -> Engineer {
+    Engineer { colleague: admit_as([:engineer, :admin], by, given, edit tx) }
   }
 }
 
@@ -48,7 +60,7 @@ pub Admin is verbs.Caller<Text> {
 fn admit_as(roles: [Role], by: SignedIn<Text>, given: InIntegrator, edit tx: Tx) -> Colleague {
   (integrator, membership) = People.admit_in(edit tx, by.owner(), given.integrator)
   if not roles.has(membership.role) { fail error.forbidden() }
-  Colleague { integrator, role: membership.role }
+  Colleague { integrator }
 }
 
 // ## Integrators and their people
@@ -93,3 +105,22 @@ pub fn Admin.named_people(self) -> sql.Rows<Person> {
     from {@people()} seat join {members_sql.member_names()} account on account.id = seat.who
     """
 }
+
+// ## Models
+
+pub type Models {}
+
+// A model never changes, so the violations that were stored for its poses stay true.
+Models is tables.OfTenant {
+  name = "model"
+  tenant_column = "integrator"
+  fixed = ["joints", "tables"]
+}
+
+pub Models is row_ids.Table {
+  Key = Uuid
+  fn column() -> row_ids.Column { Models.whole().ids_in("id") }
+}
+
+pub fn Colleague.models(self) -> sql.Rows<Models> { Models.readable(@integrator) }
+pub fn Engineer.models(self) -> sql.Writable<Models> { Models.writable(@colleague.integrator) }

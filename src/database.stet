@@ -20,5 +20,19 @@ pub Migrations is db.Schema {
       "create_integrator",
       "create table integrator (id text primary key, name text not null unique)",
     ),
+    // Ids are random, here and below, since a counter would show how many rows others have added.
+    db.step(
+      "create_model",
+      """
+        create table model (
+          integrator text not null references integrator,
+          id uuid primary key default gen_random_uuid(),
+          name text not null,
+          joints text[] not null,
+          tables jsonb not null,
+          unique (integrator, id),
+          unique (integrator, name))
+        """,
+    ),
   ]
 }

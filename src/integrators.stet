@@ -10,6 +10,7 @@ import server/row_ids { Id }
 import server/verbs { Verbs }
 import ./access { Admin, Integrators, Person, Role }
 import ./names { Name }
+import ./refusals { invalid }
 
 pub fn add_routes(edit router: http.Router<Text>) {
   router.change("POST /integrators", add_integrator)
@@ -24,7 +25,7 @@ data Integrator is Json, Row { id: Id<Integrators>, name: Text }
 
 fn add_integrator(operator: Staff<Text>, edit tx: Tx, new: NewIntegrator) -> Created<Integrator> {
   if not access.is_account(edit tx, new.admin_id) {
-    fail error.with_field(error.bad_request("isn't an account's id"), "admin_id")
+    fail invalid("admin_id", "isn't an account's id")
   }
 
   integrators = access.new_integrator(operator, edit tx, new.admin_id)

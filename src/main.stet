@@ -13,10 +13,12 @@ import server/session_sql
 import ./accounts
 import ./database
 import ./integrators
+import ./models
 
 fn add_routes(edit router: http.Router<Text>) {
   accounts.add_routes(edit router)
   integrators.add_routes(edit router)
+  models.add_routes(edit router)
   router.health("/healthz", () => true)
 }
 

@@ -5,7 +5,9 @@ import keys { FakeKeys }
 import server/db { Schema }
 import server/scenarios { TestClient, anonymous, as_user }
 import server/test_db
+import ./arm { Table }
 import ./database
+import ./limits { Breakpoint }
 import ./main
 
 // The test database accepts any client, so its password is empty.
@@ -46,4 +48,24 @@ pub fn Firm.hire(self, name: Str, role: Str) -> User {
   body = json.object().put("role", role).finish()
   expect @admin.put("{@path}/people/{user.id}", body).status() == 204
   user
+}
+
+// The wrist's range narrows from ±120° to -30°..60° as the elbow folds to 90°. The elbow is held
+// to 0°..150° whatever the shoulder does.
+pub fn model_json(name: Str) -> Text {
+  wrist: List<Breakpoint> = [
+    Breakpoint { at: 0, lower: -120_000, upper: 120_000 },
+    Breakpoint { at: 90_000, lower: -30_000, upper: 60_000 },
+  ]
+  elbow: List<Breakpoint> = [Breakpoint { at: 0, lower: 0, upper: 150_000 }]
+  tables: List<Table> = [
+    Table { joint: "wrist", driver: "elbow", breakpoints: wrist },
+    Table { joint: "elbow", driver: "shoulder", breakpoints: elbow },
+  ]
+  joints: List<Text> = ["shoulder", "elbow", "wrist"]
+  json.object().put("name", name).put("joints", joints).put("tables", tables).finish()
+}
+
+pub fn Firm.add_model(self, name: Str) -> Text {
+  @admin.post("{@path}/models", model_json(name)).text_at("id")
 }
