@@ -5,6 +5,7 @@ import error
 import json { Json }
 import sql { Row }
 import uuid { Uuid }
+import server/api_keys_sql
 import server/db { Tx }
 import server/http { SignedIn, Staff }
 import server/members_sql
@@ -22,7 +23,7 @@ pub Role is Row
 data Membership is Row { role: Role }
 pub type People = tables.Seats<Membership>
 
-data InIntegrator { integrator: Text }
+pub data InIntegrator { integrator: Text }
 
 // Someone in any role at the integrator that the path names. Everyone else gets 404. In a change
 // this also locks the integrator, so its people's writes take turns.
@@ -124,3 +125,34 @@ pub Models is row_ids.Table {
 
 pub fn Colleague.models(self) -> sql.Rows<Models> { Models.readable(@integrator) }
 pub fn Engineer.models(self) -> sql.Writable<Models> { Models.writable(@colleague.integrator) }
+
+// ## Cells
+
+pub type Cells {}
+
+Cells is tables.OfTenant {
+  name = "cell"
+  tenant_column = "integrator"
+}
+
+pub Cells is row_ids.Table {
+  Key = Uuid
+  fn column() -> row_ids.Column { Cells.whole().ids_in("id") }
+}
+
+pub fn Colleague.cells(self) -> sql.Rows<Cells> { Cells.readable(@integrator) }
+pub fn Engineer.cells(self) -> sql.Writable<Cells> { Cells.writable(@colleague.integrator) }
+
+// A cell whose keys the caller may manage. To the library it's a device, with the cell's id.
+pub check ManagedCell { id: Text }
+
+pub fn Engineer.manage_cell(self, edit tx: Tx, id: Id<Cells>) -> ManagedCell {
+  ManagedCell { id: error.found(tx.one<Text>("select id from {@cells()} where id = {id}")) }
+}
+
+pub fn ManagedCell.key_rights(self) -> api_keys_sql.Rights { api_keys_sql.device_key_rights(@id) }
+pub fn ManagedCell.keys(self) -> List<api_keys_sql.Key> { api_keys_sql.list_device_keys(@id) }
+
+pub fn ManagedCell.revoke_key(self, edit tx: Tx, key_id: Str) {
+  api_keys_sql.revoke_device_keys(edit tx, @id, key_id)
+}

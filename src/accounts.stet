@@ -7,7 +7,7 @@ import server/members
 import server/members_sql
 import server/verbs { Verbs }
 
-const accounts = members_sql.Accounts {}
+pub const accounts = members_sql.Accounts {}
 
 pub fn add_routes(edit router: http.Router<Text>) {
   // The library limits how often these can be tried.

@@ -1,4 +1,5 @@
 // The tables.
+import server/api_keys_sql
 import server/db
 import server/idempotency_sql
 import server/members_sql
@@ -34,5 +35,18 @@ pub Migrations is db.Schema {
           unique (integrator, name))
         """,
     ),
+    db.step(
+      "create_cell",
+      """
+        create table cell (
+          integrator text not null references integrator,
+          id uuid primary key default gen_random_uuid(),
+          customer text not null,
+          name text not null,
+          unique (integrator, id),
+          unique (integrator, customer, name))
+        """,
+    ),
+    api_keys_sql.create_table,
   ]
 }

@@ -11,6 +11,7 @@ import server/http
 import server/session
 import server/session_sql
 import ./accounts
+import ./cells
 import ./database
 import ./integrators
 import ./models
@@ -19,6 +20,7 @@ fn add_routes(edit router: http.Router<Text>) {
   accounts.add_routes(edit router)
   integrators.add_routes(edit router)
   models.add_routes(edit router)
+  cells.add_routes(edit router)
   router.health("/healthz", () => true)
 }
 

@@ -69,3 +69,15 @@ pub fn model_json(name: Str) -> Text {
 pub fn Firm.add_model(self, name: Str) -> Text {
   @admin.post("{@path}/models", model_json(name)).text_at("id")
 }
+
+pub fn Firm.add_cell(self, customer: Str, name: Str) -> Text {
+  body = json.object().put("customer", customer).put("name", name).finish()
+  @admin.post("{@path}/cells", body).text_at("id")
+}
+
+pub fn key_json(user: TestClient) -> Text {
+  json.object()
+    .put("label", "for {user.name}")
+    .put("password", "{user.name}'s long password")
+    .finish()
+}

@@ -1,0 +1,53 @@
+import keys
+import server/scenarios
+import ./scenes { add_firm, key_json, with_server }
+
+with scenarios, Keys, keys.KeyChecks = scenes.database_password()
+
+test "a cell's name is unique for its customer" {
+  with_server(() => {
+    acme = add_firm("acme")
+    (cells, quinn) = ("{acme.path}/cells", acme.hire("quinn", "quality").client)
+    (_, second) = (acme.add_cell("Volt", "weld"), acme.add_cell("Amp", "weld"))
+    taken = `{"customer":"Volt","name":"weld"}`
+    expect quinn.post(cells, taken).status() == 403
+    expect acme.admin.post(cells, taken).status() == 409
+    expect acme.admin.put("{cells}/{second}", taken).status() == 409
+    expect acme.admin.put("{cells}/{second}", taken.replace("weld", "glue")).status() == 204
+    expect quinn.get(cells).text_at("items.0.name") == "glue"
+  })
+}
+
+test "a key takes an engineer's password, and is shown once" {
+  with_server(() => {
+    acme = add_firm("acme")
+    (eve, quinn) = (acme.hire("eve", "engineer"), acme.hire("quinn", "quality").client)
+    path = "{acme.path}/cells/{acme.add_cell("Volt", "weld")}/keys"
+    expect quinn.post(path, key_json(quinn)).status() == 403
+    expect eve.client.post(path, key_json(quinn)).status() == 403
+
+    made = eve.client.post(path, key_json(eve.client))
+    listed = acme.admin.get(path)
+    expect made.status() == 201 and listed.text_at("items.0.creator_id") == eve.id
+    expect not listed.contains(made.text_at("key"))
+    expect acme.admin.delete("{path}/{made.text_at("id")}").status() == 204
+    expect acme.admin.get(path).int_at("items.size") == 0
+  })
+}
+
+test "nobody manages the keys of another integrator's cell" {
+  with_server(() => {
+    (acme, bolt) = (add_firm("acme"), add_firm("bolt"))
+    path = "/cells/{acme.add_cell("Volt", "weld")}/keys"
+    id = acme.admin.post(acme.path + path, key_json(acme.admin)).text_at("id")
+    for prefix in [acme.path, bolt.path] {
+      expect bolt.admin.post(prefix + path, key_json(bolt.admin)).status() == 404
+      expect bolt.admin.get(prefix + path).status() == 404
+      expect bolt.admin.delete("{prefix}{path}/{id}").status() == 404
+    }
+
+    own_cell = "{bolt.path}/cells/{bolt.add_cell("Volt", "weld")}"
+    _ = bolt.admin.delete("{own_cell}/keys/{id}")
+    expect acme.admin.get(acme.path + path).int_at("items.size") == 1
+  })
+}
