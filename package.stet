@@ -6,6 +6,6 @@ limits src/main.stet
   may connect to $DATABASE_URL
 
   // One file says which rows a statement can reach. Plain SQL can reach any.
-  only src/access may use server/tables, http.owner_for, members_sql.member_names
+  only src/access may use server/tables, http.owner_for, owned.owner_by_row_in, members_sql.member_names
   only src/access may use api_keys_sql.device_key_rights, api_keys_sql.list_device_keys, api_keys_sql.revoke_device_keys
   nobody may use db.unchecked

@@ -64,6 +64,19 @@ fn admit_as(roles: [Role], by: SignedIn<Text>, given: InIntegrator, edit tx: Tx)
   Colleague { integrator }
 }
 
+// The controller of one cell, signed in by that cell's key.
+pub check Controller { integrator: owned.Tenant, pub readonly cell_id: Uuid }
+
+// Revoking the key then waits for the transaction. A `verbs.Caller` isn't allowed to take that
+// lock.
+pub fn admit_controller(caller: SignedIn<Text>, edit tx: Tx) -> Controller {
+  device = api_keys_sql.lock_device(edit tx, caller)
+  cell_id = uuid.parse(device) else panic("every key is made for a cell's id")
+  integrator = owned.owner_by_row_in(edit tx, Cells.whole(), "id", cell_id)
+    else panic("a cell is never deleted")
+  Controller { integrator, cell_id }
+}
+
 // ## Integrators and their people
 
 pub type Integrators {}
@@ -125,6 +138,7 @@ pub Models is row_ids.Table {
 
 pub fn Colleague.models(self) -> sql.Rows<Models> { Models.readable(@integrator) }
 pub fn Engineer.models(self) -> sql.Writable<Models> { Models.writable(@colleague.integrator) }
+pub fn Controller.models(self) -> sql.Rows<Models> { Models.readable(@integrator) }
 
 // ## Cells
 
@@ -156,3 +170,31 @@ pub fn ManagedCell.keys(self) -> List<api_keys_sql.Key> { api_keys_sql.list_devi
 pub fn ManagedCell.revoke_key(self, edit tx: Tx, key_id: Str) {
   api_keys_sql.revoke_device_keys(edit tx, @id, key_id)
 }
+
+// ## Poses
+
+pub type Poses {}
+
+Poses is tables.OfTenant {
+  name = "pose"
+  tenant_column = "integrator"
+}
+
+pub Poses is row_ids.Table {
+  Key = Uuid
+  fn column() -> row_ids.Column { Poses.whole().ids_in("id") }
+}
+
+pub type Violations {}
+
+Violations is tables.OfTenant {
+  name = "violation"
+  tenant_column = "integrator"
+}
+
+pub fn Colleague.poses(self) -> sql.Rows<Poses> { Poses.readable(@integrator) }
+pub fn Colleague.violations(self) -> sql.Rows<Violations> { Violations.readable(@integrator) }
+
+pub fn Controller.poses(self) -> sql.Writable<Poses> { Poses.writable(@integrator) }
+
+pub fn Controller.violations(self) -> sql.Writable<Violations> { Violations.writable(@integrator) }

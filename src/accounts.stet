@@ -1,6 +1,7 @@
 // People's accounts and sessions. Anyone may open an account, which reaches no data by itself.
 import json { Json }
 import server/account
+import server/api_keys_sql
 import server/auth
 import server/http { Anyone, NoLimit, Request, Response, SignedIn }
 import server/members
@@ -27,8 +28,12 @@ pub fn add_operator() {
   members.add_admin_from_env("OPERATOR_NAME", "OPERATOR_PASSWORD", accounts, role: operator_role)
 }
 
+// A bearer token is a person's session or a controller's key. The library lets a key use only the
+// routes whose `caller_kinds` has "device".
 pub fn sign_in(request: http.SignInRequest) -> auth.SignIn<Text> {
-  members_sql.identify_caller(request, accounts)
+  person = members_sql.identify_caller(request, accounts)
+  if person is not :unknown { return person }
+  api_keys_sql.by_api_key(request.bearer(), members_sql.account_of)
 }
 
 data Account is Json { id: Text, name: Text }

@@ -2,6 +2,7 @@
 must only panic explicitly
 
 import json { Json }
+import sql { Row }
 import ./limits { Angle, Breakpoint, Range }
 import ./names { Name }
 
@@ -51,7 +52,7 @@ pub fn Arm.new(take joints: List<Name>, take tables: List<Table>) -> Arm {
 }
 
 // A joint that's outside its range. `margin` is how far it went past the limit.
-pub data Violation { joint: Text, angle: Int, lower: Int, upper: Int, margin: Int }
+pub data Violation is Json, Row { joint: Text, angle: Int, lower: Int, upper: Int, margin: Int }
 
 pub type PoseFlaw = missing_joint(Text) | unknown_joint(Text)
 

@@ -48,5 +48,36 @@ pub Migrations is db.Schema {
         """,
     ),
     api_keys_sql.create_table,
+    // A pose's margin is that of its worst violation, or 0 if it has none.
+    db.step(
+      "create_pose",
+      """
+        create table pose (
+          integrator text not null,
+          id uuid primary key default gen_random_uuid(),
+          cell_id uuid not null,
+          model_id uuid not null,
+          label text,
+          recorded_at timestamptz not null,
+          angles jsonb not null,
+          flagged boolean not null,
+          margin bigint not null,
+          check (flagged = (margin > 0)),
+          unique (integrator, id),
+          foreign key (integrator, cell_id) references cell (integrator, id),
+          foreign key (integrator, model_id) references model (integrator, id));
+        create index pose_by_model on pose (integrator, model_id);
+        create table violation (
+          integrator text not null,
+          pose_id uuid not null,
+          joint text not null,
+          angle bigint not null,
+          lower bigint not null,
+          upper bigint not null,
+          margin bigint not null check (margin > 0),
+          primary key (integrator, pose_id, joint),
+          foreign key (integrator, pose_id) references pose (integrator, id))
+        """,
+    ),
   ]
 }

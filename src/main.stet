@@ -15,12 +15,14 @@ import ./cells
 import ./database
 import ./integrators
 import ./models
+import ./poses
 
 fn add_routes(edit router: http.Router<Text>) {
   accounts.add_routes(edit router)
   integrators.add_routes(edit router)
   models.add_routes(edit router)
   cells.add_routes(edit router)
+  poses.add_routes(edit router)
   router.health("/healthz", () => true)
 }
 

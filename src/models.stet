@@ -74,6 +74,13 @@ fn show_model(colleague: Colleague, edit tx: Tx, id: Id<Models>) -> Model {
   Model { id, name: stored.name, joints: stored.joints, tables: stored.tables.value }
 }
 
+// Returns none if `models` has no such model.
+pub fn find_arm(edit tx: Tx, models: sql.Rows<Models>, id: Id<Models>) -> Arm? {
+  stored = try tx.find<Stored>(models, id)
+  Arm(stored.joints, stored.tables.value) catch _ { panic("a stored model has passed its check") }
+}
+
+// If the model has poses, their foreign key makes this a 409.
 fn remove_model(engineer: Engineer, edit tx: Tx, id: Id<Models>) {
   tx.must_change("delete from {engineer.models()} where id = {id}")
 }

@@ -3,7 +3,7 @@
 import json
 import keys { FakeKeys }
 import server/db { Schema }
-import server/scenarios { TestClient, anonymous, as_user }
+import server/scenarios { Reply, TestClient, anonymous, as_user }
 import server/test_db
 import ./arm { Table }
 import ./database
@@ -80,4 +80,25 @@ pub fn key_json(user: TestClient) -> Text {
     .put("label", "for {user.name}")
     .put("password", "{user.name}'s long password")
     .finish()
+}
+
+// `key_path` is where its key is revoked.
+pub data CellController { client: TestClient, cell_id: Text, key_path: Text }
+
+// Adds a cell, and a key for it.
+pub fn Firm.add_controller(self, customer: Str, cell: Str) -> CellController {
+  cell_id = @add_cell(customer, cell)
+  path = "{@path}/cells/{cell_id}/keys"
+  made = @admin.post(path, key_json(@admin))
+  client = as_user("{customer}-{cell}").with_header("authorization", "Bearer {made.text_at("key")}")
+  CellController { client, cell_id, key_path: "{path}/{made.text_at("id")}" }
+}
+
+pub fn pose_json(model_id: Str, elbow: Int, wrist: Int) -> Text {
+  angles = json.object().put("shoulder", 0).put("elbow", elbow).put("wrist", wrist)
+  json.object().put("model_id", model_id).object("angles", angles).finish()
+}
+
+pub fn CellController.submit(self, model_id: Str, elbow: Int, wrist: Int) -> Reply {
+  @client.post("/poses", pose_json(model_id, elbow, wrist))
 }

@@ -1,0 +1,93 @@
+// Controllers submit taught poses. Each is checked once, and stored with its violations.
+import error
+import format
+import json { Json }
+import sql { Row }
+import server/db { Tx }
+import server/http { Created, SignedIn }
+import server/row
+import server/row_ids { Id }
+import server/verbs { Verbs }
+import ./access { Cells, Colleague, Models, Poses }
+import ./arm { Angles, PoseFlaw, Violation }
+import ./models
+import ./names { Name }
+import ./refusals { invalid }
+
+pub fn add_routes(edit router: http.Router<Text>) {
+  router.with(http.Options { caller_kinds: ["device"] }, group => {
+    group.change("POST /poses", submit)
+  })
+
+  router.query("GET /integrators/:integrator/poses/:id", show_pose)
+}
+
+data NewPose is Json { model_id: Id<Models>, angles: Angles, label: Name?, recorded_at: Moment? }
+data Verdict is Json { id: Id<Poses>, flagged: Bool, margin: Int, violations: List<Violation> }
+
+// The violations are part of the pose, so they need no ids of their own.
+Verdict is row_ids.Searchable { skip violations }
+
+data NewViolation is Row { pose_id: Id<Poses>, violation: Violation }
+
+fn submit(caller: SignedIn<Text>, edit tx: Tx, new: NewPose) -> Created<Verdict> {
+  controller = access.admit_controller(caller, edit tx)
+  model = models.find_arm(edit tx, controller.models(), new.model_id)
+    else fail invalid("model_id", "isn't one of the integrator's models")
+  violations = model.check(new.angles) catch flaw { fail refusal(flaw) }
+  flagged = not violations.is_empty()
+  margin = violations.map(violation => violation.margin).max() else 0
+
+  id = row.required(tx.execute_one<Id<Poses>>("""
+    insert into {controller.poses()} (cell_id, model_id, label, recorded_at, angles, flagged, margin)
+    values (
+      {controller.cell_id}, {new.model_id}, {new.label}, coalesce({new.recorded_at}, now()),
+      {json.AsText(new.angles)}, {flagged}, {margin})
+    returning id
+    """))
+  rows = violations.map(violation => NewViolation { pose_id: id, violation })
+  _ = tx.insert_all(controller.violations(), rows)
+  Created(Verdict { id, flagged, margin, violations })
+}
+
+fn refusal(flaw: PoseFlaw) -> error.Error {
+  match flaw {
+    :missing_joint(name) => invalid("angles.{name}", "is needed")
+    :unknown_joint(name) => invalid("angles.{name}", "isn't one of the model's joints")
+  }
+}
+
+pub data Pose is Json, Row {
+  id: Id<Poses>,
+  model_id: Id<Models>,
+  model: Text,
+  cell_id: Id<Cells>,
+  cell: Text,
+  customer: Text,
+  label: Text?,
+  recorded_at: Moment,
+  flagged: Bool,
+  margin: Int,
+}
+
+// The integrator's poses, with the names of their models and cells.
+pub fn named(colleague: Colleague) -> sql.Rows<Pose> {
+  """
+    select pose.id, pose.model_id, model.name as model, pose.cell_id, cell.name as cell,
+      cell.customer, pose.label, pose.recorded_at, pose.flagged, pose.margin
+    from {colleague.poses()}
+    join {colleague.models()} on model.id = pose.model_id
+    join {colleague.cells()} on cell.id = pose.cell_id
+    """
+}
+
+data PoseInFull is Json { pose: format.Flat<Pose>, angles: Angles, violations: List<Violation> }
+
+fn show_pose(colleague: Colleague, edit tx: Tx, id: Id<Poses>) -> PoseInFull {
+  pose = error.found(tx.find<Pose>(named(colleague), id))
+  angles = tx.one<json.AsText<Angles>>("select angles from {colleague.poses()} where id = {id}")
+  violations = tx.all<Violation>(
+    "select * from {colleague.violations()} where pose_id = {id} order by margin desc, joint"
+  )
+  PoseInFull { pose: format.Flat(pose), angles: row.required(angles).value, violations }
+}

@@ -1,0 +1,112 @@
+import keys
+import tasks
+import server/scenarios { anonymous }
+import server/test_db
+import ./scenes { CellController, Firm, add_firm, pose_json, with_server }
+
+with scenarios, Keys, keys.KeyChecks = scenes.database_password()
+
+// An integrator, with one cell's controller and one model's id.
+fn set_up(name: Str) -> (Firm, CellController, Text) {
+  firm = add_firm(name)
+  (copy firm, firm.add_controller("Volt", "weld"), firm.add_model("arm"))
+}
+
+fn has_rows(poses: Int, violations: Int) -> Bool {
+  test_db.rows("select id from pose").size == poses
+    and test_db.rows("select joint from violation").size == violations
+}
+
+fn with_field(body: Str, field: Str) -> Text { "\{{field},{body[1..]}" }
+
+test "a pose is flagged only past the limit that its own angles give" {
+  with_server(() => {
+    (_, weld, model) = set_up("acme")
+    for (elbow, wrist, margin) in [
+      (0, 90_001, 0),
+      (45_000, 90_000, 0),
+      (45_000, 90_001, 1),
+      (1, 120_000, 1),
+    ] {
+      reply = weld.submit(model, elbow, wrist)
+      expect reply.status() == 201 and reply.int_at("margin") == margin
+      expect reply.json_at("flagged") == "{margin > 0}"
+    }
+  })
+}
+
+test "a pose is kept with its angles and each violation" {
+  with_server(() => {
+    (acme, weld, model) = set_up("acme")
+    fields = `"label":"P7","recorded_at":"2027-02-01T10:00:00Z"`
+    id = weld.client.post("/poses", with_field(pose_json(model, 150_500, -31_000), fields))
+      .text_at("id")
+    pose = acme.admin.get("{acme.path}/poses/{id}")
+    expect ["model", "cell", "customer", "label"].map(name => pose.text_at(name))
+      == ["arm", "weld", "Volt", "P7"]
+    expect pose.text_at("recorded_at").starts_with("2027-02-01T10:00:00")
+    expect pose.int_at("angles.wrist") == -31_000 and pose.int_at("margin") == 1_000
+    expect pose.json_at("violations.0")
+      == `{"joint":"wrist","angle":-31000,"lower":-30000,"upper":60000,"margin":1000}`
+    expect pose.json_at("violations.1")
+      == `{"joint":"elbow","angle":150500,"lower":0,"upper":150000,"margin":500}`
+    expect acme.admin.delete("{acme.path}/models/{model}").status() == 409
+  })
+}
+
+test "a bad pose is refused, and nothing is kept" {
+  with_server(() => {
+    (_, weld, model) = set_up("acme")
+    others_model = add_firm("bolt").add_model("arm")
+    for (good, bad, field) in [
+      (`"shoulder":0,`, "", "angles.shoulder"),
+      (`"shoulder":0`, `"shoulder":0,"hand":0`, "angles.hand"),
+      (`"shoulder":0`, `"shoulder":0,"shoulder":1`, "angles.shoulder"),
+      (`"shoulder":0`, `"shoulder":-1000000001`, "angles.shoulder"),
+      (model[..], others_model[..], "model_id"),
+    ] {
+      reply = weld.client.post("/poses", pose_json(model, 0, 0).replace(good, bad))
+      expect reply.status() == 400 and reply.text_at("field") == field
+    }
+
+    expect has_rows(poses: 0, violations: 0)
+  })
+}
+
+test "a key only submits poses, until it's revoked" {
+  with_server(() => {
+    (acme, weld, model) = set_up("acme")
+    expect acme.admin.post("/poses", pose_json(model, 0, 0)).status() == 401
+    expect anonymous().post("/poses", pose_json(model, 0, 0)).status() == 401
+    expect weld.client.get("{acme.path}/models").status() == 401
+
+    expect weld.submit(model, 0, 0).status() == 201
+    expect acme.admin.delete(weld.key_path).status() == 204
+    expect weld.submit(model, 0, 0).status() == 401
+  })
+}
+
+test "a retry doesn't record a pose twice, whatever fails" {
+  with_server(() => {
+    (_, weld, model) = set_up("acme")
+    (client, body) =
+      (weld.client.with_header("idempotency-key", "P7"), pose_json(model, -1, 130_000))
+    _ = simulate(() => client.post("/poses", body))
+    expect client.post("/poses", body).int_at("violations.size") == 2
+    expect has_rows(poses: 1, violations: 2)
+  })
+}
+
+test "controllers submit at the same time, and twins are recorded once" {
+  with_server(() => {
+    (acme, weld, model) = set_up("acme")
+    clients = [weld.client, acme.add_controller("Volt", "glue").client]
+    statuses = tasks.map_index(8, i => {
+      client = clients[i % 2].with_header("idempotency-key", "P{i / 4}")
+      client.post("/poses", pose_json(model, -1, 0)).status()
+    })
+
+    expect statuses.all(status => status == 201)
+    expect has_rows(poses: 4, violations: 4)
+  })
+}
