@@ -79,5 +79,14 @@ pub Migrations is db.Schema {
           foreign key (integrator, pose_id) references pose (integrator, id))
         """,
     ),
+    db.step(
+      "index_searches",
+      """
+        create index pose_by_time on pose (integrator, recorded_at, id);
+        create index pose_by_margin on pose (integrator, margin, id);
+        create index pose_by_cell on pose (integrator, cell_id);
+        create index violation_by_margin on violation (integrator, margin, pose_id, joint)
+        """,
+    ),
   ]
 }

@@ -16,6 +16,7 @@ import ./database
 import ./integrators
 import ./models
 import ./poses
+import ./search
 
 fn add_routes(edit router: http.Router<Text>) {
   accounts.add_routes(edit router)
@@ -23,6 +24,7 @@ fn add_routes(edit router: http.Router<Text>) {
   models.add_routes(edit router)
   cells.add_routes(edit router)
   poses.add_routes(edit router)
+  search.add_routes(edit router)
   router.health("/healthz", () => true)
 }
 

@@ -3,7 +3,7 @@
 import json
 import keys { FakeKeys }
 import server/db { Schema }
-import server/scenarios { Reply, TestClient, anonymous, as_user }
+import server/scenarios { Reply, TestClient, anonymous, as_user, wait }
 import server/test_db
 import ./arm { Table }
 import ./database
@@ -101,4 +101,28 @@ pub fn pose_json(model_id: Str, elbow: Int, wrist: Int) -> Text {
 
 pub fn CellController.submit(self, model_id: Str, elbow: Int, wrist: Int) -> Reply {
   @client.post("/poses", pose_json(model_id, elbow, wrist))
+}
+
+// An integrator with five poses, a minute apart. Their violations' margins tell them apart.
+pub fn firm_with_poses(name: Str) -> Firm {
+  firm = add_firm(name)
+  (small, large) = (firm.add_model("small"), firm.add_model("large"))
+  (weld, glue) = (firm.add_controller("Volt", "weld"), firm.add_controller("Amp", "glue"))
+  for (cell, model, elbow, wrist) in [
+    (weld, small[..], 0, 120_030),
+    (weld, large[..], 150_010, 60_050),
+    (glue, small[..], 0, 0),
+    (glue, small[..], -20, 0),
+    (glue, large[..], 90_000, -30_040),
+  ] {
+    expect cell.submit(model, elbow, wrist).status() == 201
+    wait(1m)
+  }
+
+  firm
+}
+
+// The `margin` of each item on a page.
+pub fn margins(page: Reply) -> List<Int> {
+  List.filled_by(page.int_at("items.size"), i => page.int_at("items.{i}.margin"))
 }

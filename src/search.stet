@@ -1,0 +1,165 @@
+// Staff search their integrator's poses and violations with a filter and a sort order. Every table
+// here comes from access.stet, so neither can reach another integrator's rows.
+import filters { Filter }
+import json { Json }
+import sql { Row }
+import server/db { Tx }
+import server/db_query { Query, column }
+import server/http
+import server/owned
+import server/row
+import server/row_ids { Id }
+import server/verbs { Verbs }
+import ./access { Cells, Colleague, Models, Poses }
+import ./poses { Pose }
+
+pub fn add_routes(edit router: http.Router<Text>) {
+  router.query("GET /integrators/:integrator/poses", search_poses)
+  router.query("GET /integrators/:integrator/violations", search_violations)
+}
+
+pub type Paging = owned.Wanted<200>
+
+// `total` counts the matches on all pages.
+pub data Results<T> { items: List<T>, next: Text?, total: Int }
+pub Results<T: Json> is Json
+
+pub fn results<T: Row + Owned>(edit tx: Tx, query: Query, paging: Paging) -> Results<T> {
+  page = query.page_in<T>(edit tx, paging.page())
+  Results { items: page.items, next: page.next, total: row.required(tx.one(query.select_count())) }
+}
+
+fn parse_filter(text: Str) -> Filter {
+  if text.is_blank() { filters.everything() } else { filters.parse(text) }
+}
+
+fn parse_sort(text: Str, if_blank: Str) -> List<filters.Sort> {
+  filters.parse_sort(if text.is_blank() { if_blank } else { text })
+}
+
+data Search is http.Query { filter: Text = "", sort: Text = "" }
+
+// ## Poses
+
+fn search_poses(
+  colleague: Colleague,
+  edit tx: Tx,
+  search: Search,
+  paging: Paging,
+) -> Results<Pose> {
+  (filter, sort) = (parse_filter(search.filter), parse_sort(search.sort, if_blank: "-recorded_at"))
+  query = db_query.build("poses", filter, sort, name => match name {
+    "poses" => pose_table(colleague)
+    "violations" => bare_violation_table(colleague)
+    else => panic("no relation leads to another table")
+  })
+
+  results<Pose>(edit tx, query, paging)
+}
+
+fn pose_table(colleague: Colleague) -> db_query.Table {
+  from constants
+
+  db_query.table(
+    poses.named(colleague),
+    fields: [
+      column("id", :uuid),
+      column("model_id", :uuid),
+      column("model", :text),
+      column("cell_id", :uuid),
+      column("cell", :text),
+      column("customer", :text),
+      column("label", :text),
+      column("recorded_at", :time),
+      column("flagged", :bool),
+      column("margin", :int),
+    ],
+    rule: filters.everything(),
+    relations: [db_query.relation("violations", "id", "violations", "pose_id")],
+  )
+}
+
+// A pose's violations, as in `violations.any(joint = "wrist" and margin > 500)`.
+fn bare_violation_table(colleague: Colleague) -> db_query.Table {
+  from constants
+
+  db_query.table(
+    colleague.violations(),
+    fields: [
+      column("pose_id", :uuid),
+      column("joint", :text),
+      column("angle", :int),
+      column("lower", :int),
+      column("upper", :int),
+      column("margin", :int),
+    ],
+    rule: filters.everything(),
+    key: ["pose_id", "joint"],
+  )
+}
+
+// ## Violations
+
+// A violation, with what's known of its pose.
+pub data Finding is Json, Row {
+  pose_id: Id<Poses>,
+  model_id: Id<Models>,
+  model: Text,
+  cell_id: Id<Cells>,
+  cell: Text,
+  customer: Text,
+  label: Text?,
+  recorded_at: Moment,
+  joint: Text,
+  angle: Int,
+  lower: Int,
+  upper: Int,
+  margin: Int,
+}
+
+fn search_violations(
+  colleague: Colleague,
+  edit tx: Tx,
+  search: Search,
+  paging: Paging,
+) -> Results<Finding> {
+  results<Finding>(edit tx, violation_query(colleague, search.filter, search.sort), paging)
+}
+
+// Fails with 400 if the filter or the sort order is wrong. A blank order puts the worst first.
+pub fn violation_query(colleague: Colleague, filter: Str, sort: Str) -> Query {
+  from constants
+
+  order = parse_sort(sort, if_blank: "-margin")
+  db_query.build("findings", parse_filter(filter), order, _ => finding_table(colleague))
+}
+
+fn finding_table(colleague: Colleague) -> db_query.Table {
+  from constants
+
+  findings: sql.Rows<Finding> = """
+    select found.pose_id, pose.model_id, pose.model, pose.cell_id, pose.cell, pose.customer,
+      pose.label, pose.recorded_at, found.joint, found.angle, found.lower, found.upper, found.margin
+    from {colleague.violations()} found join {poses.named(colleague)} pose on pose.id = found.pose_id
+    """
+  db_query.table(
+    findings,
+    fields: [
+      column("pose_id", :uuid),
+      column("model_id", :uuid),
+      column("model", :text),
+      column("cell_id", :uuid),
+      column("cell", :text),
+      column("customer", :text),
+      column("label", :text),
+      column("recorded_at", :time),
+      column("joint", :text),
+      column("angle", :int),
+      column("lower", :int),
+      column("upper", :int),
+      column("margin", :int),
+    ],
+    rule: filters.everything(),
+    key: ["pose_id", "joint"],
+  )
+}
