@@ -198,3 +198,19 @@ pub fn Colleague.violations(self) -> sql.Rows<Violations> { Violations.readable(
 pub fn Controller.poses(self) -> sql.Writable<Poses> { Poses.writable(@integrator) }
 
 pub fn Controller.violations(self) -> sql.Writable<Violations> { Violations.writable(@integrator) }
+
+// ## Saved searches
+
+pub type Searches {}
+
+Searches is tables.OfTenant {
+  name = "saved_search"
+  tenant_column = "integrator"
+}
+
+pub Searches is row_ids.Table {
+  Key = Uuid
+  fn column() -> row_ids.Column { Searches.whole().ids_in("id") }
+}
+
+pub fn Colleague.searches(self) -> sql.Writable<Searches> { Searches.writable(@integrator) }

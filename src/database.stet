@@ -88,5 +88,17 @@ pub Migrations is db.Schema {
         create index violation_by_margin on violation (integrator, margin, pose_id, joint)
         """,
     ),
+    db.step(
+      "create_saved_search",
+      """
+        create table saved_search (
+          integrator text not null references integrator,
+          id uuid primary key default gen_random_uuid(),
+          name text not null,
+          filter text not null,
+          sort text not null,
+          unique (integrator, name))
+        """,
+    ),
   ]
 }

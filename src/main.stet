@@ -16,6 +16,7 @@ import ./database
 import ./integrators
 import ./models
 import ./poses
+import ./saved_searches
 import ./search
 
 fn add_routes(edit router: http.Router<Text>) {
@@ -25,6 +26,7 @@ fn add_routes(edit router: http.Router<Text>) {
   cells.add_routes(edit router)
   poses.add_routes(edit router)
   search.add_routes(edit router)
+  saved_searches.add_routes(edit router)
   router.health("/healthz", () => true)
 }
 

@@ -126,3 +126,7 @@ pub fn firm_with_poses(name: Str) -> Firm {
 pub fn margins(page: Reply) -> List<Int> {
   List.filled_by(page.int_at("items.size"), i => page.int_at("items.{i}.margin"))
 }
+
+pub fn search_json(name: Str, filter: Str, sort: Str = "") -> Text {
+  json.object().put("name", name).put("filter", filter).put("sort", sort).finish()
+}
