@@ -16,6 +16,7 @@ import ./database
 import ./integrators
 import ./models
 import ./poses
+import ./review_sheet
 import ./saved_searches
 import ./search
 
@@ -27,6 +28,7 @@ fn add_routes(edit router: http.Router<Text>) {
   poses.add_routes(edit router)
   search.add_routes(edit router)
   saved_searches.add_routes(edit router)
+  review_sheet.add_routes(edit router)
   router.health("/healthz", () => true)
 }
 

@@ -1,5 +1,6 @@
 // Staff search their integrator's poses and violations with a filter and a sort order. Every table
 // here comes from access.stet, so neither can reach another integrator's rows.
+import csv { Csv }
 import filters { Filter }
 import json { Json }
 import sql { Row }
@@ -100,21 +101,21 @@ fn bare_violation_table(colleague: Colleague) -> db_query.Table {
 
 // ## Violations
 
-// A violation, with what's known of its pose.
-pub data Finding is Json, Row {
-  pose_id: Id<Poses>,
-  model_id: Id<Models>,
-  model: Text,
-  cell_id: Id<Cells>,
-  cell: Text,
-  customer: Text,
-  label: Text?,
-  recorded_at: Moment,
+// A violation, with what's known of its pose. A sheet has these columns, in this order.
+pub data Finding is Json, Row, Csv {
+  margin: Int,
   joint: Text,
   angle: Int,
   lower: Int,
   upper: Int,
-  margin: Int,
+  model: Text,
+  customer: Text,
+  cell: Text,
+  label: Text?,
+  recorded_at: Moment,
+  pose_id: Id<Poses>,
+  model_id: Id<Models>,
+  cell_id: Id<Cells>,
 }
 
 fn search_violations(
