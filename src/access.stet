@@ -3,6 +3,7 @@
 
 import error
 import json { Json }
+import sha256
 import sql { Row }
 import uuid { Uuid }
 import server/api_keys_sql
@@ -13,6 +14,7 @@ import server/owned
 import server/row_ids { Id }
 import server/tables { Admits, OfTenant }
 import server/verbs
+import ./refusals { invalid }
 
 // ## Callers
 
@@ -38,7 +40,7 @@ pub Colleague is verbs.Caller<Text> {
 }
 
 // An engineer or an admin.
-pub check Engineer { pub colleague: Colleague }
+pub check Engineer { colleague: Colleague }
 
 pub Engineer is verbs.Caller<Text> {
   checks = ["colleague", "not quality"]
@@ -48,13 +50,13 @@ pub Engineer is verbs.Caller<Text> {
   }
 }
 
-pub check Admin { pub colleague: Colleague }
+pub check Admin { pub readonly id: Text, colleague: Colleague }
 
 pub Admin is verbs.Caller<Text> {
   checks = ["colleague", "not quality", "not engineer"]
 
   fn admit(take by: SignedIn<Text>, given: InIntegrator, edit tx: Tx) -> Admin {
-    Admin { colleague: admit_as([:admin], by, given, edit tx) }
+    Admin { id: by.id, colleague: admit_as([:admin], by, given, edit tx) }
   }
 }
 
@@ -97,11 +99,12 @@ pub fn new_integrator(
   edit tx: Tx,
   admin_id: Str,
 ) -> sql.Writable<Integrators> {
+  if not is_account(edit tx, admin_id) { fail invalid("admin_id", "isn't an account's id") }
   admin = http.owner_for(operator, admin_id)
   Integrators.writable(owned.create_tenant(edit tx, admin, Role.admin.name))
 }
 
-pub fn is_account(edit tx: Tx, id: Str) -> Bool {
+fn is_account(edit tx: Tx, id: Str) -> Bool {
   tx.one<Text>("select id from {members_sql.member_names()} where id = {id}") is not none
 }
 
@@ -118,6 +121,35 @@ pub fn Admin.named_people(self) -> sql.Rows<Person> {
     select account.id, account.name, seat.role
     from {@people()} seat join {members_sql.member_names()} account on account.id = seat.who
     """
+}
+
+pub type Invitations {}
+
+Invitations is tables.OfTenant {
+  name = "invitation"
+  tenant_column = "integrator"
+}
+
+pub fn Admin.invitations(self) -> sql.Writable<Invitations> {
+  Invitations.writable(@colleague.integrator)
+}
+
+// Uses up the invitation that has this code, and gives the caller its role. Fails with 404 unless
+// it's still open and its sender is still an admin, and with 409 if the caller has a role there.
+pub fn accept_invitation(caller: SignedIn<Text>, edit tx: Tx, code: Str) -> sql.Rows<Integrators> {
+  hash = sha256.sha256(code)
+  integrator = error.found(owned.owner_by_row_in(edit tx, Invitations.whole(), "code_hash", hash))
+  tx.lock(integrator)
+
+  people = People.writable(integrator)
+  role = error.found(tx.execute_one<Role>("""
+    delete from {Invitations.writable(integrator)}
+    where code_hash = {hash} and expires_at > now()
+      and sender in (select seat.who from {people} seat where seat.role = {Role.admin})
+    returning role
+    """))
+  tx.must_change("insert into {people} (who, role) values ({caller.id}, {role})")
+  Integrators.readable(integrator)
 }
 
 // ## Models

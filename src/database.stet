@@ -100,5 +100,18 @@ pub Migrations is db.Schema {
           unique (integrator, name))
         """,
     ),
+    db.step(
+      "create_invitation",
+      """
+        create table invitation (
+          integrator text not null references integrator,
+          code_hash bytea primary key,
+          sender text not null,
+          role text not null,
+          expires_at timestamptz not null,
+          foreign key (integrator, sender) references st_seat (tenant, who) on delete cascade);
+        create index invitation_by_sender on invitation (integrator, sender)
+        """,
+    ),
   ]
 }

@@ -2,6 +2,7 @@
 import error
 import json { Json }
 import sql { Row }
+import server/auth
 import server/db { Page, Tx }
 import server/http { Created, SignedIn, Staff }
 import server/owned
@@ -10,7 +11,6 @@ import server/row_ids { Id }
 import server/verbs { Verbs }
 import ./access { Admin, Integrators, Person, Role }
 import ./names { Name }
-import ./refusals { invalid }
 
 pub fn add_routes(edit router: http.Router<Text>) {
   router.change("POST /integrators", add_integrator)
@@ -18,16 +18,16 @@ pub fn add_routes(edit router: http.Router<Text>) {
   router.query("GET /integrators/:integrator/people", list_people)
   router.change("PUT /integrators/:integrator/people/:id", set_role)
   router.change("DELETE /integrators/:integrator/people/:id", remove_person)
+
+  // A code is never stored, so a retry can't be sent the same one. It gets a new one.
+  router.change("POST /integrators/:integrator/invitations", invite, key: :ignored)
+  router.with(http.Options { sensitive: true }, group => group.change("POST /join", join))
 }
 
 data NewIntegrator is Json { name: Name, admin_id: Text }
 data Integrator is Json, Row { id: Id<Integrators>, name: Text }
 
 fn add_integrator(operator: Staff<Text>, edit tx: Tx, new: NewIntegrator) -> Created<Integrator> {
-  if not access.is_account(edit tx, new.admin_id) {
-    fail invalid("admin_id", "isn't an account's id")
-  }
-
   integrators = access.new_integrator(operator, edit tx, new.admin_id)
   Created(
     row.required(
@@ -46,13 +46,28 @@ fn list_people(admin: Admin, edit tx: Tx, paging: owned.Wanted<100>) -> Page<Per
 
 data NewRole is Json { role: Role }
 
-// People are added by their account's id, since anyone could open an account under their name.
-fn set_role(admin: Admin, edit tx: Tx, id: Str, new: NewRole) {
-  if not access.is_account(edit tx, id) { fail error.not_found() }
-  tx.execute("""
-    insert into {admin.people()} (who, role) values ({id}, {new.role})
-    on conflict (tenant, who) do update set role = excluded.role
+const invitation_lifetime = 168h
+
+// Only the code's hash is stored, so it's shown once.
+fn invite(admin: Admin, edit tx: Tx, new: NewRole) -> http.Response {
+  code = auth.new_token()
+  tx.execute("delete from {admin.invitations()} where expires_at <= now()")
+  tx.must_change("""
+    insert into {admin.invitations()} (code_hash, sender, role, expires_at)
+    values ({code.hash}, {admin.id}, {new.role}, now() + {invitation_lifetime})
     """)
+  http.json_with_token(201, "code", code)
+}
+
+data Invitation is Json { code: Text }
+
+fn join(caller: SignedIn<Text>, edit tx: Tx, invitation: Invitation) -> Created<Integrator> {
+  joined = access.accept_invitation(caller, edit tx, invitation.code)
+  Created(row.required(tx.one<Integrator>("select * from {joined}")))
+}
+
+fn set_role(admin: Admin, edit tx: Tx, id: Str, new: NewRole) {
+  tx.must_change("update {admin.people()} set role = {new.role} where who = {id}")
   keep_an_admin(admin, edit tx)
 }
 

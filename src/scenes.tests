@@ -43,10 +43,15 @@ pub fn add_firm(name: Str) -> Firm {
   Firm { path: "/integrators/{id}", admin: admin.client, admin_id: admin.id }
 }
 
+// Returns the body that accepts the invitation.
+pub fn Firm.invite(self, admin: TestClient, role: Str) -> Text {
+  sent = admin.post("{@path}/invitations", json.object().put("role", role).finish())
+  json.object().put("code", sent.text_at("code")).finish()
+}
+
 pub fn Firm.hire(self, name: Str, role: Str) -> User {
   user = signed_up(name)
-  body = json.object().put("role", role).finish()
-  expect @admin.put("{@path}/people/{user.id}", body).status() == 204
+  expect user.client.post("/join", @invite(@admin, role)).status() == 201
   user
 }
 
