@@ -2,7 +2,7 @@ import keys
 import tasks
 import server/scenarios { anonymous }
 import server/test_db
-import ./scenes { CellController, Firm, add_firm, pose_json, with_server }
+import ./scenes { CellController, Firm, add_firm, pose_json, with_field, with_server }
 
 with scenarios, Keys, keys.KeyChecks = scenes.database_password()
 
@@ -16,8 +16,6 @@ fn has_rows(poses: Int, violations: Int) -> Bool {
   test_db.rows("select id from pose").size == poses
     and test_db.rows("select joint from violation").size == violations
 }
-
-fn with_field(body: Str, field: Str) -> Text { "\{{field},{body[1..]}" }
 
 test "a pose is flagged only past the limit that its own angles give" {
   with_server(() => {
@@ -79,6 +77,7 @@ test "a key only submits poses, until it's revoked" {
     expect acme.admin.post("/poses", pose_json(model, 0, 0)).status() == 401
     expect anonymous().post("/poses", pose_json(model, 0, 0)).status() == 401
     expect weld.client.get("{acme.path}/models").status() == 401
+    expect weld.client.post("/join", acme.invite(acme.admin, "admin")).status() == 401
 
     expect weld.submit(model, 0, 0).status() == 201
     expect acme.admin.delete(weld.key_path).status() == 204

@@ -135,3 +135,6 @@ pub fn margins(page: Reply) -> List<Int> {
 pub fn search_json(name: Str, filter: Str, sort: Str = "") -> Text {
   json.object().put("name", name).put("filter", filter).put("sort", sort).finish()
 }
+
+// Adds members to the front of a JSON object.
+pub fn with_field(body: Str, field: Str) -> Text { "\{{field},{body[1..]}" }

@@ -1,0 +1,81 @@
+import keys
+import server/access_test { Customer }
+import server/scenarios
+import ./scenes { add_firm, firm_with_poses, pose_json, search_json, with_field, with_server }
+
+with scenarios, Keys, keys.KeyChecks = scenes.database_password()
+
+fn set_up_integrator(name: Str) -> Customer {
+  firm = add_firm(name)
+  engineer = firm.hire("{name}-engineer", "engineer").client
+  quality = firm.hire("{name}-quality", "quality").client
+  (model, _) = (firm.add_model("{name} arm"), firm.add_model("{name} unused arm"))
+  weld = firm.add_controller("{name} customer", "{name} weld")
+  glue = firm.add_controller("{name} customer", "{name} glue")
+  details = `"label":"` + name + `","recorded_at":"2027-02-01T10:00:00Z"`
+  for cell in [weld, glue] {
+    _ = cell.client.post("/poses", with_field(pose_json(model, 0, 130_000), details))
+  }
+
+  _ = quality.post("{firm.path}/searches", search_json("{name} search", "margin > 0"))
+  spare = firm.hire("{name}-spare", "admin")
+
+  at = "/integrators/:integrator"
+  Customer {
+    people: [firm.admin, engineer, quality, weld.client],
+    refused: [
+      (quality, "POST PUT DELETE {at}/* except {at}/searches/*"),
+      (quality, "{at}/people/*"),
+      (quality, "{at}/cells/:id/keys/*"),
+      (engineer, "{at}/people/*"),
+      (engineer, "{at}/invitations"),
+      (weld.client, "/* except /poses /accounts /session /healthz"),
+    ],
+    leavers: [
+      (spare.client, firm.admin.new_request("DELETE", "{firm.path}/people/{spare.id}", "")),
+      (glue.client, firm.admin.new_request("DELETE", glue.key_path, "")),
+    ],
+  }
+}
+
+// This finds each route by itself, including any that's added later.
+test "each route keeps integrators apart, and each role in its place" {
+  set_time_limit(5m)
+
+  access_test.run(with_server, set_up_integrator, [
+    :shared_input("POST /join", "code"),  // An invitation works for whoever has it.
+    :untested("POST /integrators"),       // Only the operator may, as integrators.tests shows.
+  ])
+}
+
+test "counts, pages and sheets don't change when another integrator's poses arrive" {
+  with_server(() => {
+    acme = firm_with_poses("acme")
+    saved = acme.admin.post("{acme.path}/searches", search_json("all", "true")).text_at("id")
+    var paths: List<Text> = [
+      "violations.csv",
+      "searches/{saved}/violations",
+      "searches/{saved}/violations.csv",
+    ]
+    for list in ["poses", "violations"] {
+      next = acme.admin.get("{acme.path}/{list}?limit=2").text_at("next")
+      for query in ["", "limit=2", "limit=2&after={next}", "filter=customer%3D'Volt'&sort=model"] {
+        paths.push("{list}?{query}")
+      }
+    }
+
+    before = paths.map(path => acme.admin.get("{acme.path}/{path}"))
+
+    // Its customers, cells and models have the same names, and its poses the same margins.
+    bolt = firm_with_poses("bolt")
+    for i, path in paths {
+      expect before[i].status() == 200
+      expect acme.admin.get("{acme.path}/{path}").body == before[i].body
+    }
+
+    pose = bolt.admin.get("{bolt.path}/poses").text_at("items.0.id")
+    expect acme.admin.get("{acme.path}/poses/{pose}").status() == 404
+    expect acme.admin.get("{acme.path}/poses?filter=id%3D'{pose}'").int_at("total") == 0
+    expect acme.admin.get("{acme.path}/violations?filter=pose_id%3D'{pose}'").int_at("total") == 0
+  })
+}
