@@ -1,0 +1,181 @@
+#!/usr/bin/env python3
+# Drives the built server over a real socket: against exact fractions, at its largest sizes, and
+# across a kill. PROGRAM is its path, PORT is a free port and DATABASE_URL is an empty database.
+import csv
+import http.client
+import json
+import math
+import os
+import random
+import socket
+import subprocess
+import time
+from concurrent.futures import ThreadPoolExecutor
+from fractions import Fraction
+
+PORT = int(os.environ["PORT"])
+PASSWORD = "a password for tests"
+MAX_ANGLE = 10**9
+
+
+def start():
+    settings = {"OPERATOR_NAME": "operator", "OPERATOR_PASSWORD": PASSWORD}
+    with open("server.log", "a") as log:
+        server = subprocess.Popen([os.environ["PROGRAM"]], env={**os.environ, **settings}, stderr=log)
+    while server.poll() is None:
+        try:
+            socket.create_connection(("127.0.0.1", PORT)).close()
+            return server
+        except ConnectionRefusedError:
+            time.sleep(0.05)
+    raise AssertionError("the server didn't start: " + open("server.log").read())
+
+
+def compact(body):
+    return json.dumps(body, separators=(",", ":"))
+
+
+def call(token, method, path, body=None, status=200):
+    headers = {"Content-Type": "application/json"}
+    if token:
+        headers["Authorization"] = f"Bearer {token}"
+    connection = http.client.HTTPConnection("127.0.0.1", PORT, timeout=60)
+    connection.request(method, path, None if body is None else compact(body), headers)
+    response = connection.getresponse()
+    text = response.read().decode("utf-8-sig")
+    connection.close()
+    assert response.status == status, (method, path, response.status, text[:300])
+    return json.loads(text) if "json" in response.getheader("content-type", "") else text
+
+
+class Integrator:
+    """An integrator with an admin, and one cell that has a key."""
+
+    def __init__(self, name):
+        operator = call(None, "POST", "/session", {"name": "operator", "password": PASSWORD})
+        admin = call(None, "POST", "/accounts", {"name": name, "password": PASSWORD}, 201)
+        added = call(operator["token"], "POST", "/integrators", {"name": name, "admin_id": admin["id"]}, 201)
+        self.token, self.path = admin["token"], f"/integrators/{added['id']}"
+        cell = self.post("/cells", {"customer": "Volt", "name": "weld"})
+        self.key = self.post(f"/cells/{cell['id']}/keys", {"label": "plc", "password": PASSWORD})["key"]
+
+    def get(self, path):
+        return call(self.token, "GET", self.path + path)
+
+    def post(self, path, body, status=201):
+        return call(self.token, "POST", self.path + path, body, status)
+
+    def submit(self, model_id, poses):
+        def one(angles):
+            return call(self.key, "POST", "/poses", {"model_id": model_id, "angles": angles}, 201)
+
+        with ThreadPoolExecutor(4) as pool:
+            return list(pool.map(one, poses))
+
+
+def exact_limit(points, driving, side):
+    driving = min(max(driving, points[0]["at"]), points[-1]["at"])
+    for left, right in zip(points, points[1:]):
+        if driving < right["at"]:
+            share = Fraction(driving - left["at"], right["at"] - left["at"])
+            return left[side] * (1 - share) + right[side] * share
+    return points[-1][side]
+
+
+def expected_violations(model, angles):
+    found = []
+    for joint in model["joints"]:
+        tables = [table for table in model["tables"] if table["joint"] == joint]
+        if not tables:
+            continue
+        lower = max(exact_limit(t["breakpoints"], angles[t["driver"]], "lower") for t in tables)
+        upper = min(exact_limit(t["breakpoints"], angles[t["driver"]], "upper") for t in tables)
+        angle = angles[joint]
+        if not lower <= angle <= upper:
+            margin = math.ceil(max(lower - angle, angle - upper))
+            found.append(
+                {"joint": joint, "angle": angle, "lower": math.ceil(lower), "upper": math.floor(upper), "margin": margin}
+            )
+    return found
+
+
+def random_table(rng, joints, reach, size):
+    joint, driver = rng.sample(joints, 2)
+    points = []
+    for at in sorted(rng.sample(range(-reach, reach + 1), size)):
+        lower, upper = sorted(rng.randint(-reach, reach) for _ in range(2))
+        points.append({"at": at, "lower": lower, "upper": upper})
+    return {"joint": joint, "driver": driver, "breakpoints": points}
+
+
+def check_poses(firm, rng, model, reach, count):
+    """Stores the model, submits random poses, and returns the margins of their violations."""
+    model_id = firm.post("/models", model)["id"]
+    assert firm.get(f"/models/{model_id}") == {"id": model_id, **model}
+    poses = [{joint: rng.randint(-reach, reach) for joint in model["joints"]} for _ in range(count)]
+    margins = []
+    for angles, verdict in zip(poses, firm.submit(model_id, poses)):
+        expected = expected_violations(model, angles)
+        assert verdict["violations"] == expected and verdict["flagged"] == bool(expected), (angles, verdict)
+        margins += [violation["margin"] for violation in expected]
+    return margins
+
+
+def check_random_models(firm, rng):
+    # Small angles often land on a breakpoint or a limit, and large ones would show an overflow.
+    margins, joints = [], ["a", "b", "c"]
+    for i, reach in enumerate([6, 6, 6, MAX_ANGLE] * 5):
+        tables = [random_table(rng, joints, reach, rng.randint(1, 4)) for _ in range(rng.randint(0, 3))]
+        margins += check_poses(firm, rng, {"name": f"arm {i}", "joints": joints, "tables": tables}, reach, 25)
+    return margins
+
+
+def check_largest_models(firm, rng):
+    joints = [f"j{i}" for i in range(100)]
+    for name, count, size, reach in [("long", 1, 21_000, 999_999), ("many", 13_400, 1, 9)]:
+        tables = [random_table(rng, joints, reach, size) for _ in range(count)]
+        model = {"name": name, "joints": joints, "tables": tables}
+        assert 0.9 * 2**20 < len(compact(model)) <= 2**20, len(compact(model))
+        check_poses(firm, rng, model, reach, 4)
+
+
+def check_largest_sheet(firm):
+    joints = [f"{i:03}".ljust(100, "x") for i in range(100)]
+    fixed = [{"at": 0, "lower": 0, "upper": 0}]
+    tables = [{"joint": joint, "driver": joints[i - 1], "breakpoints": fixed} for i, joint in enumerate(joints)]
+    model_id = firm.post("/models", {"name": "m" * 100, "joints": joints, "tables": tables})["id"]
+    firm.submit(model_id, [{joint: n * 100 + i + 1 for i, joint in enumerate(joints)} for n in range(101)])
+    rows = csv.DictReader(firm.get("/violations.csv?limit=10000").splitlines())
+    assert [int(row["margin"]) for row in rows] == list(range(10_100, 100, -1))
+
+
+def stored_margins(firm):
+    margins, after = [], ""
+    while after is not None:
+        page = firm.get(f"/violations?limit=50&after={after}")
+        margins += [item["margin"] for item in page["items"]]
+        after = page.get("next")
+    assert page["total"] == len(margins)
+    return margins
+
+
+def main():
+    rng = random.Random(1)
+    server = start()
+    try:
+        acme = Integrator("acme")
+        margins = check_random_models(acme, rng)
+        check_largest_models(Integrator("bolt"), rng)
+        check_largest_sheet(Integrator("cog"))
+
+        server.kill()
+        server.wait()
+        server = start()
+        assert stored_margins(acme) == sorted(margins, reverse=True)
+    finally:
+        server.kill()
+        server.wait()
+
+
+if __name__ == "__main__":
+    main()
