@@ -22,7 +22,17 @@ pub fn add_routes(edit router: http.Router<Text>) {
   router.query("GET /integrators/:integrator/poses/:id", show_pose)
 }
 
-data NewPose is Json { model_id: Id<Models>, angles: Angles, label: Name?, recorded_at: Moment? }
+// An offset can put a time outside these years, and RFC 3339 couldn't then show it in UTC.
+type RecordedAt = Moment
+  where -62_135_596_800_000 <= it.ms() < 253_402_300_800_000, "must be in the years 1 to 9999"
+
+data NewPose is Json {
+  model_id: Id<Models>,
+  angles: Angles,
+  label: Name?,
+  recorded_at: RecordedAt?,
+}
+
 data Verdict is Json { id: Id<Poses>, flagged: Bool, margin: Int, violations: List<Violation> }
 
 // The violations are part of the pose, so they need no ids of their own.

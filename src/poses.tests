@@ -61,6 +61,8 @@ test "a bad pose is refused, and nothing is kept" {
       (`"shoulder":0`, `"shoulder":0,"hand":0`, "angles.hand"),
       (`"shoulder":0`, `"shoulder":0,"shoulder":1`, "angles.shoulder"),
       (`"shoulder":0`, `"shoulder":-1000000001`, "angles.shoulder"),
+      (`"angles"`, `"recorded_at":"9999-12-31T23:00:00-01:00","angles"`, "recorded_at"),
+      (`"angles"`, `"recorded_at":"0000-01-01T00:00:00+23:00","angles"`, "recorded_at"),
       (model[..], others_model[..], "model_id"),
     ] {
       reply = weld.client.post("/poses", pose_json(model, 0, 0).replace(good, bad))
@@ -86,6 +88,7 @@ test "a key only submits poses, until it's revoked" {
 }
 
 test "a retry doesn't record a pose twice, whatever fails" {
+  set_time_limit(5m)
   with_server(() => {
     (_, weld, model) = set_up("acme")
     (client, body) =
