@@ -5,6 +5,8 @@
 - **Has a joint a range of its own, apart from the tables?** The spec gives only tables, so a joint that no table limits is never flagged. A table with one breakpoint gives a joint a fixed range.
 - **May several tables limit one joint?** Yes, and the joint has to be within all of them.
 - **What if no whole angle is left?** Rounding inwards, or two tables that disagree, can put the lower limit above the upper. Every angle is then flagged, since none is within the exact limits.
+- **Who adds integrators and people?** The operator adds an integrator with its first admin, and admins invite the rest. No mail is sent, so there's no password reset: someone who forgets theirs opens a new account and is invited again. An integrator should therefore have two admins.
+- **How long are poses kept?** For ever. Poses, cells and integrators can't be deleted, and there's no quota, since only integrators that the operator added can store anything.
 
 ## Rules that must always hold
 1. A model is refused unless each table's driving angles strictly increase and every lower limit is at most its upper limit.
@@ -13,4 +15,22 @@
 4. A pose is flagged exactly when some joint is outside the range worked out from that pose's own angles.
 5. An integrator sees only its own customers' cells. Its counts, pages and sheets never reflect another integrator's poses.
 6. A controller's key submits poses for its own cell and does nothing else, and stops when it's revoked.
-7. A pose that was accepted is kept with all of its violations, and a retry doesn't record it twice.
+7. A pose that was accepted is kept with all of its violations, and a retry under the same idempotency key doesn't record it twice.
+
+## Other rules
+- Angles and limits are within ±1,000,000,000 millidegrees. A joint that's exactly on its limit is within it.
+- A model has 1 to 100 joints, and its request at most 1 MiB. Any other request has at most 64 KiB.
+- A model can't be changed, so a revision is a new model. One that has poses can't be deleted (409).
+- A pose has an angle for each of its model's joints, and no others. A cell may submit poses for any of its integrator's models.
+- If a joint's range is empty, its margin is from the limit that it's furthest past.
+- A pose's `recorded_at` is in the years 1 to 9999, and is the time that it arrived if it's left out.
+- A name or a label has 1 to 100 characters, isn't blank and has no character below a space. Names are compared exactly, apart from accounts', which ignore case.
+- A model's or a saved search's name is unique in its integrator, and a cell's for its customer. A customer is just a name on its cells.
+- Renaming a cell or its customer renames it in its earlier poses too.
+- Anyone may open an account, which reaches nothing until it has a role. An account may have roles at several integrators. The operator has none unless one is given.
+- An invitation works once, for whoever has its code, for a week, and only while its sender is an admin.
+- An integrator's last admin can't be removed or demoted (409).
+- A cell's key goes on working after its maker leaves. Revoking a key that the cell doesn't have does nothing, and gets 204.
+- Saved searches are shared: anyone at the integrator may run or delete them. One that couldn't be run isn't saved.
+- A sheet always has the worst matches first, whatever order its saved search has. Text that a spreadsheet would run or convert gets a ' before it.
+- A page has at most 200 poses or violations, or 100 of anything else. A search that takes over 30 seconds gets 504.
