@@ -12,8 +12,10 @@ pub data Table is Json { joint: Name, driver: Name, breakpoints: List<Breakpoint
 // An angle for each joint, by its name.
 pub type Angles = Map<Text, Angle>
 
-// Only `Arm.new` makes one, so no pose is checked against a table that should have been refused.
+// Only `Arm.new` makes one, so no pose is checked against a table that should have been refused,
+// and no joint is checked twice.
 pub type Arm { pub readonly joints: List<Name>, pub readonly tables: List<Table> }
+  claim has_no_repeats(@joints)
   claim every table in @tables { table.suits(@joints) }
 
 spec fn Table.suits(self, joints: [Name]) -> Bool {
@@ -88,6 +90,19 @@ pub fn Arm.check(self, angles: Angles) -> List<Violation> {
     every found in result { found.is_true_of(self, angles) }
   }
 
+  // The reports name the arm's joints in its own order, leaving out those that are in range.
+  claim if succeeds {
+    result.map(found => found.joint)
+      == @joints.filter(joint => not @allows(angles, joint, angles[joint]))
+  }
+
+  // No joint is reported twice.
+  claim if succeeds {
+    every j in 0..result.size {
+      every i in 0..j { result[i].joint != result[j].joint }
+    }
+  }
+
   // No pose that breaks a table goes unflagged, and no other pose is flagged.
   claim if succeeds {
     result.is_empty() == every table in @tables {
@@ -105,7 +120,14 @@ pub fn Arm.check(self, angles: Angles) -> List<Violation> {
     if not @joints.any(joint => joint == name) { fail PoseFlaw.unknown_joint(name) }
   }
 
-  @joints.filter_map(joint => @violation_of(joint, angles))
+  var violations = List<Violation>()
+  for at, joint in @joints {
+    invariant every found in violations { @joints[..at].any(done => done == found.joint) }
+
+    if @violation_of(joint, angles) is some(found) { violations.push(found) }
+  }
+
+  violations
 }
 
 // It has the pose's own angle, the range of angles that were allowed, and the distance past that.

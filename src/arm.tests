@@ -41,6 +41,12 @@ test "two joints may drive each other, each by the angle that the pose gives" {
     == [("elbow", 40), ("wrist", 40)]
 }
 
+test "reports follow the arm's joints, and not their names, tables or margins" {
+  fixed = [("elbow", "wrist"), ("wrist", "shoulder"), ("shoulder", "elbow")]
+  arm = arm_with(fixed.map(((joint, driver)) => table_of(joint, driver, [(0, 0, 0)])))
+  expect arm.check(pose(2, 3, 1)).map(found => copy found.joint) == ["shoulder", "elbow", "wrist"]
+}
+
 test "tables that leave no angle flag every pose, by the limit that it's furthest past" {
   arm = arm_with([wrist_by_elbow(), table_of("wrist", "shoulder", [(0, 70, 80)])])
   expect arm.check(pose(0, 90, 63))
