@@ -71,6 +71,47 @@ spec fn Arm.allows(self, angles: Angles, joint: Str, angle: Int) -> Bool {
   }
 }
 
+// Whether every table allows its joint's angle, at the angle that the same pose gives its driver.
+pub spec fn Arm.is_within_limits(self, angles: Angles) -> Bool {
+  every table in @tables {
+    angles.get(table.driver) is some(driving)
+      and angles.get(table.joint) is some(angle)
+      and limits.allows(table.breakpoints, driving, angle)
+  }
+}
+
+// What the check of one pose found. Its margin is that of its worst violation, or 0.
+pub type Verdict {
+  pub readonly flagged: Bool,
+  pub readonly margin: Int,
+  pub readonly violations: List<Violation>,
+}
+  claim @flagged == not @violations.is_empty()
+  claim every found in @violations { 0 < found.margin <= @margin }
+  claim if @flagged { @violations.any(found => found.margin == @margin) } else { @margin == 0 }
+
+pub fn Arm.judge(self, angles: Angles) -> Verdict {
+  claim succeeds
+    == (@is_given_by(angles) and every name, _ in angles { @joints.any(j => j == name) })
+  claim if succeeds { result.violations == @check(angles) }
+  claim if succeeds { result.flagged == not @is_within_limits(angles) }
+
+  // Staff review by margin, so it must never make a pose look milder than it is. If a joint is
+  // allowed any angle, it's allowed one that's within the margin of the angle that it has.
+  claim if succeeds {
+    every joint in @joints {
+      every other: Angle {
+        nearer = max(angles[joint] - result.margin, min(other, angles[joint] + result.margin))
+        if @allows(angles, joint, other) { @allows(angles, joint, nearer) }
+      }
+    }
+  }
+
+  violations = @check(angles)
+  margin = violations.map(found => found.margin).max() else 0
+  Verdict { flagged: not violations.is_empty(), margin, violations }
+}
+
 // Returns a violation for each joint that's outside its range, in the order of the arm's joints.
 pub fn Arm.check(self, angles: Angles) -> List<Violation> {
   // A pose is refused only if it leaves out a joint, or has one that the arm doesn't.
@@ -104,13 +145,7 @@ pub fn Arm.check(self, angles: Angles) -> List<Violation> {
   }
 
   // No pose that breaks a table goes unflagged, and no other pose is flagged.
-  claim if succeeds {
-    result.is_empty() == every table in @tables {
-      angles.get(table.driver) is some(driving)
-        and angles.get(table.joint) is some(angle)
-        and limits.allows(table.breakpoints, driving, angle)
-    }
-  }
+  claim if succeeds { result.is_empty() == @is_within_limits(angles) }
 
   for joint in @joints {
     if not angles.has(joint) { fail PoseFlaw.missing_joint(joint) }

@@ -53,6 +53,20 @@ test "tables that leave no angle flag every pose, by the limit that it's furthes
     == [Violation { joint: "wrist", angle: 63, lower: 70, upper: 60, margin: 7 }]
 }
 
+test "a verdict's margin is the worst violation's, wherever that comes" {
+  arm = arm_with([wrist_by_elbow(), table_of("elbow", "shoulder", [(0, 0, 90)])])
+  for (angles, count, margin) in [
+    (pose(0, 90, 60), 0, 0),
+    (pose(0, 90, 61), 1, 1),
+    (pose(0, 97, 62), 2, 7),
+    (pose(0, 92, 67), 2, 7),
+    (pose(0, 97, 67), 2, 7),
+  ] {
+    verdict = arm.judge(angles)
+    expect (verdict.flagged, verdict.violations.size, verdict.margin) == (count > 0, count, margin)
+  }
+}
+
 test "a pose has exactly the arm's joints" {
   arm = arm_with([wrist_by_elbow()])
   var angles = pose(0, 0, 0)

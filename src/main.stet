@@ -10,6 +10,7 @@ import server/db { Db }
 import server/http
 import server/session
 import server/session_sql
+import ./access
 import ./accounts
 import ./cells
 import ./database
@@ -19,6 +20,12 @@ import ./poses
 import ./review_sheet
 import ./saved_searches
 import ./search
+
+// Poses and violations are only written with a verdict, and only by the route whose claims say
+// which.
+claim never uses access.Controller.poses except [poses.store]
+claim never uses access.Controller.violations except [poses.store]
+claim never uses poses.store except [poses.submit]
 
 fn add_routes(edit router: http.Router<Text>) {
   accounts.add_routes(edit router)

@@ -8,8 +8,8 @@ import server/http { Created, SignedIn }
 import server/row
 import server/row_ids { Id }
 import server/verbs { Verbs }
-import ./access { Cells, Colleague, Models, Poses }
-import ./arm { Angles, PoseFlaw, Violation }
+import ./access { Cells, Colleague, Controller, Models, Poses }
+import ./arm { Angles, PoseFlaw, Verdict, Violation }
 import ./models
 import ./names { Name }
 import ./refusals { invalid }
@@ -33,31 +33,56 @@ data NewPose is Json {
   recorded_at: RecordedAt?,
 }
 
-data Verdict is Json { id: Id<Poses>, flagged: Bool, margin: Int, violations: List<Violation> }
+data Receipt is Json { id: Id<Poses>, flagged: Bool, margin: Int, violations: List<Violation> }
 
 // The violations are part of the pose, so they need no ids of their own.
-Verdict is row_ids.Searchable { skip violations }
+Receipt is row_ids.Searchable { skip violations }
 
 data NewViolation is Row { pose_id: Id<Poses>, violation: Violation }
 
-fn submit(caller: SignedIn<Text>, edit tx: Tx, new: NewPose) -> Created<Verdict> {
+fn submit(caller: SignedIn<Text>, edit tx: Tx, new: NewPose) -> Created<Receipt> {
+  // What's stored is the pose that was sent, with the verdict of its own model on its own angles.
+  claim before store(_, _, pose, verdict) {
+    identical(pose, new) and any models.find_arm(_, _, id) returned found {
+      id == new.model_id and found is some(model) and identical(verdict, model.judge(new.angles))
+    }
+  }
+
+  // It's stored once, and the controller is told just what was stored.
+  claim store.calls.size <= 1
+  claim if succeeds {
+    any store(_, _, _, verdict) returned id {
+      result.value.id == id
+        and result.value.flagged == verdict.flagged
+        and result.value.margin == verdict.margin
+        and result.value.violations == verdict.violations
+    }
+  }
+
   controller = access.admit_controller(caller, edit tx)
   model = models.find_arm(edit tx, controller.models(), new.model_id)
     else fail invalid("model_id", "isn't one of the integrator's models")
-  violations = model.check(new.angles) catch flaw { fail refusal(flaw) }
-  flagged = not violations.is_empty()
-  margin = violations.map(violation => violation.margin).max() else 0
+  verdict = model.judge(new.angles) catch flaw { fail refusal(flaw) }
+  id = store(controller, edit tx, new, verdict)
+  Created(Receipt {
+    id,
+    flagged: verdict.flagged,
+    margin: verdict.margin,
+    violations: verdict.violations,
+  })
+}
 
+fn store(controller: Controller, edit tx: Tx, new: NewPose, verdict: Verdict) -> Id<Poses> {
   id = row.required(tx.execute_one<Id<Poses>>("""
     insert into {controller.poses()} (cell_id, model_id, label, recorded_at, angles, flagged, margin)
     values (
       {controller.cell_id}, {new.model_id}, {new.label}, coalesce({new.recorded_at}, now()),
-      {json.AsText(new.angles)}, {flagged}, {margin})
+      {json.AsText(new.angles)}, {verdict.flagged}, {verdict.margin})
     returning id
     """))
-  rows = violations.map(violation => NewViolation { pose_id: id, violation })
+  rows = verdict.violations.map(violation => NewViolation { pose_id: id, violation })
   _ = tx.insert_all(controller.violations(), rows)
-  Created(Verdict { id, flagged, margin, violations })
+  id
 }
 
 fn refusal(flaw: PoseFlaw) -> error.Error {
