@@ -1,6 +1,7 @@
 // The tables.
 import server/api_keys_sql
 import server/db
+import server/db_rules
 import server/idempotency_sql
 import server/members_sql
 import server/owned
@@ -113,5 +114,44 @@ pub Migrations is db.Schema {
         create index invitation_by_sender on invitation (integrator, sender)
         """,
     ),
+    // Older builds keep all of the rules below, so they can still run on this schema.
+    db.step(
+      "add_violation_margin_check",
+      """
+        alter table violation add constraint margin_is_past_limit
+          check (margin = greatest(lower - angle, angle - upper)) not valid
+        """,
+    ).ignorable(),
+    db.step(
+      "validate_violation_margin_check",
+      "alter table violation validate constraint margin_is_past_limit",
+    ).ignorable(),
+    // With the check on `flagged`, this also flags a pose exactly when it has a stored violation.
+    // Don't shorten it to `max(margin)`. Postgres can answer that from violation_by_margin, and
+    // then reads all of the integrator's violations for each new pose.
+    db_rules.always(
+      "pose_has_worst_margin",
+      "pose",
+      """
+        margin = (
+          select coalesce(max(greatest(lower - angle, angle - upper)), 0) from violation
+          where violation.integrator = pose.integrator and violation.pose_id = pose.id)
+        """,
+    ).ignorable(),
+    // A pose is only checked once, so neither what was checked nor what was found may change.
+    db_rules.on_update(
+      "pose_keeps_its_angles",
+      "pose",
+      "new.model_id = old.model_id and new.angles = old.angles",
+    ).ignorable(),
+    db_rules.on_update("violation_is_final", "violation", "false").ignorable(),
+    db_rules.on_delete(
+      "violation_stays_with_pose",
+      "violation",
+      """
+        not exists (
+          select 1 from pose where pose.integrator = old.integrator and pose.id = old.pose_id)
+        """,
+    ).ignorable(),
   ]
 }
