@@ -46,6 +46,10 @@ pub Engineer is verbs.Caller<Text> {
   checks = ["colleague", "not quality"]
 
   fn admit(take by: SignedIn<Text>, given: InIntegrator, edit tx: Tx) -> Engineer {
+    claim if succeeds {
+      any find_seat(_, _, _) returned seat { seat.1.role is not :quality }
+    }
+
     Engineer { colleague: admit_as([:engineer, :admin], by, given, edit tx) }
   }
 }
@@ -56,14 +60,32 @@ pub Admin is verbs.Caller<Text> {
   checks = ["colleague", "not quality", "not engineer"]
 
   fn admit(take by: SignedIn<Text>, given: InIntegrator, edit tx: Tx) -> Admin {
+    claim if succeeds {
+      any find_seat(_, _, _) returned seat { seat.1.role is :admin }
+    }
+
     Admin { id: by.id, colleague: admit_as([:admin], by, given, edit tx) }
   }
 }
 
 fn admit_as(roles: [Role], by: SignedIn<Text>, given: InIntegrator, edit tx: Tx) -> Colleague {
-  (integrator, membership) = People.admit_in(edit tx, by.owner(), given.integrator)
+  // It lets in just those who have one of these roles at the integrator that the path names.
+  claim succeeds == any find_seat(_, caller, id) returned seat {
+    caller.id == by.id and id == given.integrator and roles.has(seat.1.role)
+  }
+
+  claim if succeeds {
+    every find_seat(_, _, _) returned seat { identical(seat.0, result.integrator) }
+  }
+
+  (integrator, membership) = find_seat(edit tx, by, given.integrator)
   if not roles.has(membership.role) { fail error.forbidden() }
   Colleague { integrator }
+}
+
+// A claim can't name what the library's generic function returns, so it names this one.
+fn find_seat(edit tx: Tx, by: SignedIn<Text>, integrator: Str) -> (owned.Tenant, Membership) {
+  People.admit_in(edit tx, by.owner(), integrator)
 }
 
 // The controller of one cell, signed in by that cell's key.

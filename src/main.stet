@@ -10,6 +10,7 @@ import server/db { Db }
 import server/http
 import server/session
 import server/session_sql
+import server/tables
 import ./access
 import ./accounts
 import ./cells
@@ -20,6 +21,41 @@ import ./poses
 import ./review_sheet
 import ./saved_searches
 import ./search
+
+// A request only reads poses and violations as the colleague whom that same request admitted.
+claim before access.Colleague.poses(colleague) inside http.run_route { was_admitted(colleague) }
+
+claim before access.Colleague.violations(colleague) inside http.run_route {
+  was_admitted(colleague)
+}
+
+spec fn was_admitted(colleague: access.Colleague) -> Bool {
+  any access.admit_as(_, _, _, _) returned admitted { identical(admitted, colleague) }
+}
+
+// These are the only other ways to read a table, or to look past one integrator's rows. A `column`
+// tells the library whether a repeated reply's row is still there.
+claim never uses tables.OfTenant.readable except [
+  access.Colleague.poses,
+  access.Colleague.violations,
+  access.Colleague.models,
+  access.Colleague.cells,
+  access.Colleague.searches,
+  access.Controller.models,
+  access.accept_invitation,
+]
+
+claim never uses tables.OfTenant.readable_in except [access.integrators_of]
+
+claim never uses tables.OfTenant.whole except [
+  access.admit_controller,
+  access.accept_invitation,
+  access.Integrators.column,
+  access.Models.column,
+  access.Cells.column,
+  access.Poses.column,
+  access.Searches.column,
+]
 
 // Poses and violations are only written with a verdict, and only by the route whose claims say
 // which.

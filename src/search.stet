@@ -1,5 +1,6 @@
 // Staff search their integrator's poses and violations with a filter and a sort order. Every table
-// here comes from access.stet, so neither can reach another integrator's rows.
+// here comes from access.stet, so neither can reach another integrator's rows. Each is made before
+// `db_query.build` asks for it, since main.stet's claims can't be followed into that closure.
 import csv { Csv }
 import filters { Filter }
 import json { Json }
@@ -49,9 +50,10 @@ fn search_poses(
   paging: Paging,
 ) -> Results<Pose> {
   (filter, sort) = (parse_filter(search.filter), parse_sort(search.sort, if_blank: "-recorded_at"))
+  (of_poses, of_violations) = (pose_table(colleague), bare_violation_table(colleague))
   query = db_query.build("poses", filter, sort, name => match name {
-    "poses" => pose_table(colleague)
-    "violations" => bare_violation_table(colleague)
+    "poses" => of_poses
+    "violations" => of_violations
     else => panic("no relation leads to another table")
   })
 
@@ -132,7 +134,8 @@ pub fn violation_query(colleague: Colleague, filter: Str, sort: Str) -> Query {
   from constants
 
   order = parse_sort(sort, if_blank: "-margin")
-  db_query.build("findings", parse_filter(filter), order, _ => finding_table(colleague))
+  findings = finding_table(colleague)
+  db_query.build("findings", parse_filter(filter), order, _ => findings)
 }
 
 fn finding_table(colleague: Colleague) -> db_query.Table {
