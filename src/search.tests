@@ -1,6 +1,6 @@
 import keys
 import server/scenarios { Reply }
-import ./scenes { Firm, firm_with_poses, margins, with_server }
+import ./scenes { Firm, add_firm, firm_with_poses, margins, pose_json, with_field, with_server }
 
 with scenarios, Keys, keys.KeyChecks = scenes.database_password()
 
@@ -47,6 +47,40 @@ test "poses are found by their own fields or their violations', the newest first
     }
 
     expect margins(find(acme, "poses", "", "sort=-margin")) == [50, 40, 30, 20, 0]
+  })
+}
+
+test "poses and violations are found by their time and their label" {
+  with_server(() => {
+    acme = add_firm("acme")
+    (weld, model) = (acme.add_controller("Volt", "weld"), acme.add_model("arm"))
+    for (margin, fields) in [
+      (4, `"label":"P1","recorded_at":"2027-01-31T23:59:59.999999Z"`),
+      (3, `"label":"p10","recorded_at":"2027-01-31T19:00:00-05:00"`),
+      (2, `"recorded_at":"2027-02-01T00:00:00.000001Z"`),
+      (1, `"label":"P_"`),  // It's recorded as it arrives, just after 09:00 on 2027-03-01.
+    ] {
+      expect weld.client.post("/poses", with_field(pose_json(model, -margin, 0), fields)).status()
+        == 201
+    }
+
+    cases: List<(Str, List<Int>)> = [
+      ("recorded_at < 2027-02-01", [4]),
+      ("recorded_at = 2027-02-01", [3]),
+      ("recorded_at > 2027-02-01T01:00:00+01:00", [2, 1]),
+      ("recorded_at >= 2027-03-01T09:00:00Z and recorded_at < 2027-03-01T09:05:00Z", [1]),
+      (`label = "P1"`, [4]),
+      (`label != "P1"`, [3, 2, 1]),
+      ("label = null", [2]),
+      (`label starts_with "p1"`, [4, 3]),
+      (`label contains "_"`, [1]),
+    ]
+    for what in ["poses", "violations"] {
+      for (filter, expected) in cases {
+        page = find(acme, what, filter, "sort=-margin")
+        expect margins(page) == expected and page.int_at("total") == expected.size
+      }
+    }
   })
 }
 

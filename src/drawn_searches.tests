@@ -1,0 +1,198 @@
+// Compares drawn filters, sort orders, pages and sheets with the model in plain_search.tests. Two
+// integrators use the same names, and each one's model only has its own poses.
+import csv
+import json
+import keys
+import random { Rng }
+import time
+import server/scenarios { Reply }
+import ./plain_search { Filter, Item, Row, SortKey, Value, comes_before, pick, written_order }
+import ./scenes { Firm, add_firm, pose_json, search_json, with_field, with_server }
+
+with scenarios, Keys, keys.KeyChecks = scenes.database_password()
+
+// These differ in case, or have characters that mean something in SQL or in a filter.
+const cells = [("Volt", "weld"), ("volt", "Weld_2"), (`50% "Éclair"`, "weld")]
+const labels = ["P1", "P10", "p2", `a\b`, "it's", "null", "P_"]
+
+// The first two are one moment, and the next two are as near to it as can be.
+const times = [
+  "2027-02-01T00:00:00Z",
+  "2027-01-31T19:00:00-05:00",
+  "2027-02-01T00:00:00.000001Z",
+  "2027-01-31T23:59:59.999999Z",
+  "1969-12-31T23:59:59.5Z",
+  "0001-01-01T00:00:00Z",
+  "9999-12-31T23:59:59.999999Z",
+]
+
+// What an integrator's controllers sent and were told.
+data Registry { firm: Firm, poses: List<Item> = [], violations: List<Item> = [] }
+
+fn draw_registry(edit rng: Rng, name: Str, size: Int) -> Registry {
+  firm = add_firm(name)
+  models = ["arm", "Arm 2"].map(model => (model, firm.add_model(model)))
+  controllers =
+    cells.map(((customer, cell)) => (customer, cell, firm.add_controller(customer, cell)))
+  var registry = Registry { firm }
+  for i in 0..size {
+    ((model, model_id), (customer, cell, controller)) =
+      (pick(edit rng, models), pick(edit rng, controllers))
+    (label, at) = (if rng.chance(0.3) { none } else { rng.choice(labels) }, pick(edit rng, times))
+    elbow = pick(edit rng, [-100, -9, 0, 45_000, 90_000, 150_009])
+    wrist = if i == 0 { 130_000 } else { pick(edit rng, [-120_010, -30_009, 0, 0, 60_100]) }
+    var body = with_field(pose_json(model_id, elbow, wrist), `"recorded_at":` + json.quote(at))
+    if label is some(text) { body = with_field(body, `"label":` + json.quote(text)) }
+
+    details: Row = Map.of_pairs([
+      ("model", :text(model)),
+      ("model_id", :id(model_id)),
+      ("customer", :text(customer)),
+      ("cell", :text(cell)),
+      ("cell_id", :id(controller.cell_id)),
+      ("label", if label is some(text) { :text(text) } else { :null }),
+      ("recorded_at", :time(moment(at))),
+    ])
+    registry.add(details, controller.client.post("/poses", body))
+  }
+
+  registry
+}
+
+fn Registry.add(edit self, details: Row, receipt: Reply) {
+  id = Value.id(receipt.text_at("id"))
+  var pose = Item { fields: details }
+  for i in 0..receipt.int_at("violations.size") {
+    var found: Row = Map.of_pairs([("pose_id", copy id)])
+    found["joint"] = :text(receipt.text_at("violations.{i}.joint"))
+    for name in ["angle", "lower", "upper", "margin"] {
+      found[name] = :number(receipt.int_at("violations.{i}.{name}"))
+    }
+
+    pose.violations.push(found)
+    for name, value in details { found[name] = value }
+    @violations.push(Item { fields: found })
+  }
+
+  pose.fields["id"] = id
+  pose.fields["flagged"] = :flag(receipt.json_at("flagged") == "true")
+  pose.fields["margin"] = :number(receipt.int_at("margin"))
+  @poses.push(pose)
+}
+
+fn moment(text: Str) -> Moment { time.parse(text) else panic("it's RFC 3339") }
+
+// Reads a field of a page or a sheet.
+fn value_of(name: Str, text: Str) -> Value {
+  match name {
+    "id" | "pose_id" | "model_id" | "cell_id" => :id(text)
+    "recorded_at" => :time(moment(text))
+    "flagged" => :flag(text == "true")
+    "angle" | "lower" | "upper" | "margin" => :number(text.to_int() else panic("it's a number"))
+    else => if text.is_empty() { :null } else { :text(text) }
+  }
+}
+
+// Follows `next` to the end. Every page has the total, and all but the last are full.
+fn read_pages(firm: Firm, path: Str, limit: Int, total: Int) -> List<Row> {
+  var rows = List<Row>(), after = ""
+  loop {
+    page = firm.admin.get("{firm.path}/{path}&limit={limit}&after={after}")
+    expect page.int_at("total") == total
+    expect page.int_at("items.size") == min(limit, total - rows.size)
+    doc = json.parse(page.body)
+    for item in doc.at("items").items() {
+      var row: Row = Map.of_pairs([("label", :null)])
+      for member in item.entries() {
+        row[member.name] = value_of(member.name, member.value.as_text() else member.value.json())
+      }
+
+      rows.push(row)
+    }
+
+    expect doc.at("next").has_value() == (rows.size < total)
+    after = doc.at("next").opt_text() else return rows
+  }
+}
+
+fn read_sheet(firm: Firm, path: Str) -> List<Row> {
+  lines = csv.rows(firm.admin.get("{firm.path}/{path}").body, ',')
+  lines[1..].map(line => {
+    var row = Row()
+    for i, name in lines[0] { row[name] = value_of(name, line[i]) }
+    row
+  })
+}
+
+// Each row has to be a match that hasn't come yet, and none of those may belong before it. So ties
+// may come in any order.
+fn expect_first_matches(rows: [Row], take matches: List<Item>, order: [SortKey]) {
+  for row in rows {
+    expect matches.map(item => copy item.fields).has(row)
+    shown = matches.remove(matches.find_where(item => item.fields == row) else 0)
+    expect not matches.any(later => comes_before(later, shown, order))
+  }
+}
+
+data Search { filter: Filter, order: List<SortKey>, limit: Int, matches: List<Item> }
+
+fn draw_search(edit rng: Rng, items: [Item]) -> Search {
+  filter = if rng.chance(0.1) {
+    Filter.everything
+  } else {
+    plain_search.draw_filter(edit rng, items, 3)
+  }
+
+  order = plain_search.draw_order(edit rng, items)
+  Search {
+    filter,
+    order,
+    limit: pick(edit rng, [1, 3, 7, 200]),
+    matches: items.filter(item => filter.matches(item)),
+  }
+}
+
+fn Search.query(self) -> Text {
+  "filter={@filter.written().percent_encode()}&sort={written_order(@order)}"
+}
+
+// If it has no order, the largest `by_default` comes first.
+fn Search.expect_pages(self, firm: Firm, path: Str, by_default: Str) {
+  order = if @order.is_empty() { descending(by_default) } else { copy @order }
+  expect_first_matches(read_pages(firm, path, @limit, @matches.size), @matches, order)
+}
+
+fn Search.expect_sheet(self, firm: Firm, path: Str) {
+  rows = read_sheet(firm, "{path}&limit={@limit}")
+  expect rows.size == min(@limit, @matches.size)
+  expect_first_matches(rows, @matches, descending("margin"))
+}
+
+fn descending(field: Str) -> List<SortKey> { [SortKey { field, is_descending: true }] }
+
+fn Registry.try_searches(self, edit rng: Rng, name: Str) {
+  of_poses = draw_search(edit rng, @poses)
+  of_poses.expect_pages(@firm, "poses?{of_poses.query()}", by_default: "recorded_at")
+
+  search = draw_search(edit rng, @violations)
+  if rng.chance(0.7) {
+    search.expect_pages(@firm, "violations?{search.query()}", by_default: "margin")
+    search.expect_sheet(@firm, "violations.csv?{search.query()}")
+  } else {
+    body = search_json(name, search.filter.written(), written_order(search.order))
+    saved = "searches/{@firm.admin.post("{@firm.path}/searches", body).text_at("id")}"
+    search.expect_pages(@firm, "{saved}/violations?", by_default: "margin")
+    search.expect_sheet(@firm, "{saved}/violations.csv?")
+  }
+}
+
+test "drawn searches agree with a plain list of the integrator's own poses" (seed: u64) {
+  set_time_limit(5m)
+  with_server(() => {
+    var rng = random.new(seed)
+    registries = [draw_registry(edit rng, "acme", 20), draw_registry(edit rng, "bolt", 6)]
+    for i in 0..12 {
+      for registry in registries { registry.try_searches(edit rng, "search {i}") }
+    }
+  })
+}
