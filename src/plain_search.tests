@@ -25,19 +25,22 @@ fn Value.rank(self) -> Rank {
 }
 
 table Operator | symbol: Str {
-  equal       | "="
-  unequal     | "!="
-  less        | "<"
-  at_most     | "<="
-  greater     | ">"
-  at_least    | ">="
-  contains    | "contains"
-  starts_with | "starts_with"
+  equal        | "="
+  unequal      | "!="
+  less         | "<"
+  at_most      | "<="
+  greater      | ">"
+  at_least     | ">="
+  contains     | "contains"
+  starts_with  | "starts_with"
 }
 
 fn Operator.holds(self, left: Value, right: Value) -> Bool {
   (a, b) = (left.rank(), right.rank())
-  if left is :null or right is :null { return self == if a == b { Operator.equal } else { :unequal } }
+  if left is :null or right is :null {
+    return self == if a == b { Operator.equal } else { :unequal }
+  }
+
   match self {
     :equal => a == b
     :unequal => a != b
@@ -131,7 +134,8 @@ pub fn draw_filter(edit rng: Rng, items: [Item], depth: Int) -> Filter {
     1 => :opposite(draw_filter(edit rng, items, depth - 1))
     2 => :both(draw_filter(edit rng, items, depth - 1), draw_filter(edit rng, items, depth - 1))
     3 => :either(draw_filter(edit rng, items, depth - 1), draw_filter(edit rng, items, depth - 1))
-    4 | 5 if not violations.is_empty() => :any_violation(draw_filter(edit rng, violations, depth - 1))
+    4 | 5 if not violations.is_empty() =>
+      :any_violation(draw_filter(edit rng, violations, depth - 1))
     else => draw_comparison(edit rng, items)
   }
 }

@@ -1,0 +1,206 @@
+// Nothing that one integrator is sent may depend on what another has stored. server/two_worlds
+// runs out of its limits on these routes, so these tests make its comparison by hand.
+import keys
+import server/scenarios { Reply }
+import ./scenes {
+  CellController, Firm, add_firm, firm_with_poses, key_json, model_json, pose_json, search_json,
+  with_field, with_server,
+}
+
+with scenarios, Keys, keys.KeyChecks = scenes.database_password()
+
+// What an outsider might guess or overhear. `path` is an integrator's.
+data Ids { path: Text, model: Text, cell: Text, pose: Text, search: Text, person: Text }
+
+fn ids_of_nothing() -> Ids {
+  id = "00000000-0000-4000-8000-000000000000"
+  Ids {
+    path: "/integrators/tenant:{"0".repeat(32)}",
+    model: id,
+    cell: id,
+    pose: id,
+    search: id,
+    person: "nobody",
+  }
+}
+
+// Adds an integrator with the usual names and and one pose that's like no other.
+fn add_rival() -> Ids {
+  bolt = firm_with_poses("bolt")
+  (model, pack) = (bolt.add_model("secret"), bolt.add_controller("Ohm", "pack"))
+  pose = pack.client.post("/poses", with_field(pose_json(model, -777, 0), `"label":"secret"`))
+  search = bolt.admin.post("{bolt.path}/searches", search_json("secret", "margin = 777"))
+  Ids {
+    path: bolt.path,
+    model,
+    cell: pack.cell_id,
+    pose: pose.text_at("id"),
+    search: search.text_at("id"),
+    person: bolt.admin_id,
+  }
+}
+
+// An integrator that looks for signs of others. `search` is one of its saved searches.
+data Prober { firm: Firm, controller: CellController, model: Text, search: Text }
+
+fn add_prober() -> Prober {
+  firm = firm_with_poses("acme")
+  search = firm.admin.post("{firm.path}/searches", search_json("all", "true")).text_at("id")
+  Prober {
+    controller: firm.add_controller("Volt", "spare"),
+    model: firm.add_model("spare"),
+    search,
+    firm,
+  }
+}
+
+// The headers that are left out differ in every reply.
+fn all_of(reply: Reply) -> Text {
+  headers = reply.header_text.lines().filter(line => {
+    not ["date:", "x-request-id:"].any(name => line.lower_ascii().starts_with(name))
+  })
+
+  "{reply.status()} {headers} {reply.body}"
+}
+
+// Every page of each search, with its total and its cursor, and each sheet.
+fn Prober.search_for(self, ids: Ids) -> List<Text> {
+  of_either: List<Text> = [
+    "true",
+    `customer = "Volt"`,
+    `customer = "Ohm" or cell = "pack" or model = "secret" or label = "secret"`,
+    "margin > 50",
+    "not margin = 30",
+    "recorded_at > 2027-03-01T09:02:00Z",
+    "model_id = '{ids.model}' or cell_id = '{ids.cell}'",
+  ]
+  of_violations: List<Text> = [`joint = "elbow"`, "angle = -777", "pose_id = '{ids.pose}'"]
+  of_poses: List<Text> = [
+    "id = '{ids.pose}'",
+    "not flagged",
+    "violations.any()",
+    "not violations.any()",
+    `violations.joint = "elbow"`,
+    "violations.any(margin = 777)",
+    "violations.any(margin > ^margin)",
+    "not violations.any(pose_id != ^id)",
+    "violations.any(pose_id = '{ids.pose}')",
+  ]
+
+  var lists: List<Text> = [
+    "searches/{@search}/violations?",
+    "models?",
+    "cells?",
+    "searches?",
+    "people?",
+  ]
+  var sheets: List<Text> = ["searches/{@search}/violations.csv?"]
+  for filter in of_either + of_poses {
+    for sort in ["", "-violations.margin,model"] {
+      lists.push("poses?filter={filter.percent_encode()}&sort={sort}")
+    }
+  }
+
+  for filter in of_either + of_violations {
+    for sort in ["", "model"] {
+      lists.push("violations?filter={filter.percent_encode()}&sort={sort}")
+    }
+
+    sheets.push("violations.csv?filter={filter.percent_encode()}")
+  }
+
+  var replies = sheets.map(sheet => @firm.admin.get("{@firm.path}/{sheet}&limit=2"))
+  for list in lists {
+    var after = ""
+    loop {
+      page = @firm.admin.get("{@firm.path}/{list}&limit=2&after={after}")
+      replies.push(copy page)
+      if not page.contains(`"next"`) { break }
+      after = page.text_at("next")
+    }
+  }
+
+  expect replies.all(reply => reply.status() == 200)
+  replies.map(all_of)
+}
+
+// Requests that have to be refused, with the same words whether or not the ids are real.
+fn Prober.get_refused(self, ids: Ids) -> List<Text> {
+  (admin, cell) = (@firm.admin, `{"customer":"Ohm","name":"pack"}`)
+  var requests = List<(Text, Text, Text, Int)>()
+  for path in [@firm.path, ids.path] {
+    requests.append([
+      ("GET", "{path}/poses/{ids.pose}", "", 404),
+      ("GET", "{path}/models/{ids.model}", "", 404),
+      ("DELETE", "{path}/models/{ids.model}", "", 404),
+      ("PUT", "{path}/cells/{ids.cell}", cell, 404),
+      ("GET", "{path}/cells/{ids.cell}/keys", "", 404),
+      ("POST", "{path}/cells/{ids.cell}/keys", key_json(admin), 404),
+      ("DELETE", "{path}/cells/{ids.cell}/keys/1", "", 404),
+      ("GET", "{path}/searches/{ids.search}/violations", "", 404),
+      ("GET", "{path}/searches/{ids.search}/violations.csv", "", 404),
+      ("DELETE", "{path}/searches/{ids.search}", "", 404),
+      ("PUT", "{path}/people/{ids.person}", `{"role":"quality"}`, 404),
+      ("DELETE", "{path}/people/{ids.person}", "", 404),
+    ])
+  }
+
+  for list in ["poses", "violations", "violations.csv"] {
+    requests.push(("GET", "{ids.path}/{list}", "", 404))
+    for query in [
+      "filter=margin%3E", "filter=integrator!%3D''", "filter=violations.integrator!%3D''",
+      "limit=0",
+    ] {
+      requests.push(("GET", "{@firm.path}/{list}?{query}", "", 400))
+      requests.push(("GET", "{ids.path}/{list}?{query}", "", 404))
+    }
+  }
+
+  var replies = List<Text>()
+  for (method, path, body, status) in requests {
+    reply = admin.call(method, path, body)
+    expect reply.status() == status
+    replies.push(all_of(reply))
+  }
+
+  // The second would show which joints the model has, if it were checked against them.
+  pose = pose_json(ids.model, 0, 0)
+  for body in [pose, pose.replace("wrist", "hand")] {
+    reply = @controller.client.post("/poses", body)
+    expect reply.status() == 400
+    replies.push(all_of(reply))
+  }
+
+  replies
+}
+
+fn expect_same(before: [Text], after: [Text]) {
+  for i, reply in before { expect after.get(i) == reply }
+  expect after.size == before.size
+}
+
+test "no count, page, cursor or sheet depends on another integrator's poses" {
+  with_server(() => {
+    acme = add_prober()
+    alone = acme.search_for(ids_of_nothing())
+    expect_same(alone, acme.search_for(add_rival()))
+  })
+}
+
+test "no refusal depends on what another integrator has" {
+  with_server(() => {
+    acme = add_prober()
+    alone = acme.get_refused(ids_of_nothing())
+    expect_same(alone, acme.get_refused(add_rival()))
+  })
+}
+
+test "another integrator's names and poses stand in nobody's way" {
+  with_server(() => {
+    (acme, _) = (add_firm("acme"), add_rival())
+    model = acme.add_model("secret")
+    expect acme.admin.post("{acme.path}/cells", `{"customer":"Ohm","name":"pack"}`).status() == 201
+    expect acme.admin.post("{acme.path}/searches", search_json("secret", "true")).status() == 201
+    expect acme.admin.delete("{acme.path}/models/{model}").status() == 204
+  })
+}
