@@ -1,10 +1,11 @@
 // Nothing that one integrator is sent may depend on what another has stored. server/two_worlds
 // runs out of its limits on these routes, so these tests make its comparison by hand.
 import keys
+import tasks
 import server/scenarios { Reply }
 import ./scenes {
-  CellController, Firm, add_firm, firm_with_poses, key_json, model_json, pose_json, search_json,
-  with_field, with_server,
+  CellController, Firm, User, margins, add_firm, firm_with_poses, key_json, model_json, pose_json,
+  search_json, with_field, with_server,
 }
 
 with scenarios, Keys, keys.KeyChecks = scenes.database_password()
@@ -54,12 +55,9 @@ fn add_prober() -> Prober {
   }
 }
 
-// The headers that are left out differ in every reply.
+// Leaves out only the date.
 fn all_of(reply: Reply) -> Text {
-  headers = reply.header_text.lines().filter(line => {
-    not ["date:", "x-request-id:"].any(name => line.lower_ascii().starts_with(name))
-  })
-
+  headers = reply.header_text.lines().filter(line => not line.starts_with("date:"))
   "{reply.status()} {headers} {reply.body}"
 }
 
@@ -202,5 +200,102 @@ test "another integrator's names and poses stand in nobody's way" {
     expect acme.admin.post("{acme.path}/cells", `{"customer":"Ohm","name":"pack"}`).status() == 201
     expect acme.admin.post("{acme.path}/searches", search_json("secret", "true")).status() == 201
     expect acme.admin.delete("{acme.path}/models/{model}").status() == 204
+  })
+}
+
+// Two integrators with one admin, who made both of their keys. So the two have as much in common as
+// they can.
+fn add_twins() -> List<(Firm, CellController, Text)> {
+  acme = add_firm("acme")
+  bolt = scenes.add_firm_for("bolt", User { id: acme.admin_id, client: acme.admin })
+  [acme, bolt].map(firm => (copy firm, firm.add_controller("Volt", "weld"), firm.add_model("arm")))
+}
+
+fn CellController.post_under(self, key: Str, body: Str) -> Reply {
+  @client.with_header("idempotency-key", key).post("/poses", body)
+}
+
+fn expect_margins(firm: Firm, expected: [Int]) {
+  for list in ["poses", "violations"] {
+    page = firm.admin.get("{firm.path}/{list}?sort=margin")
+    expect margins(page) == expected and page.int_at("total") == expected.size
+  }
+}
+
+test "an idempotency key that one integrator has used is new to another" {
+  with_server(() => {
+    twins = add_twins()
+    ((acme, ours, our_model), (bolt, theirs, their_model)) = (twins[0], twins[1])
+    (our_pose, their_pose) = (pose_json(our_model, -1, 0), pose_json(their_model, -2, 0))
+    their_receipt = theirs.post_under("P7", their_pose)
+
+    // Their very request gets neither their reply, nor any sign that the key was used.
+    refusal = ours.post_under("P7", their_pose)
+    expect refusal.status() == 400 and all_of(refusal) == all_of(ours.post_under("P8", their_pose))
+
+    our_receipt = ours.post_under("P7", our_pose)
+    expect our_receipt.status() == 201 and their_receipt.status() == 201
+    expect ours.post_under("P7", our_pose).body == our_receipt.body
+    expect theirs.post_under("P7", their_pose).body == their_receipt.body
+    expect_margins(acme, [1])
+    expect_margins(bolt, [2])
+  })
+}
+
+test "two integrators retry under one idempotency key at the same time" {
+  with_server(() => {
+    twins = add_twins()
+    receipts = simulate(only: [], () => tasks.map_index(4, i => {
+      (_, controller, model) = twins[i % 2]
+      controller.post_under("P7", pose_json(model, -1 - i % 2, 0))
+    }))
+
+    expect receipts.map(receipt => receipt.int_at("margin")) == [1, 2, 1, 2]
+    expect receipts[0].body == receipts[2].body and receipts[1].body == receipts[3].body
+    expect_margins(twins[0].0, [1])
+    expect_margins(twins[1].0, [2])
+  })
+}
+
+test "two integrators' people may send the same request under one idempotency key" {
+  with_server(() => {
+    (acme, bolt) = (add_firm("acme"), add_firm("bolt"))
+    body = search_json("all", "true")
+    saved = [acme, bolt].map(firm => {
+      firm.admin.with_header("idempotency-key", "S1")
+        .post("{firm.path}/searches", body)
+        .text_at("id")
+    })
+
+    expect saved[0] != saved[1]
+    expect acme.admin.with_header("idempotency-key", "S1")
+        .post("{bolt.path}/searches", body)
+        .status()
+      == 404
+  })
+}
+
+test "someone at two integrators sees just the one that the path names" {
+  with_server(() => {
+    twins = add_twins()
+    ((acme, ours, our_model), (bolt, theirs, their_model)) = (twins[0], twins[1])
+    for margin in [1, 3, 5] {
+      _ = ours.submit(our_model, -margin, 0)
+      _ = theirs.submit(their_model, -margin - 1, 0)
+    }
+
+    expect_margins(acme, [1, 3, 5])
+    expect_margins(bolt, [2, 4, 6])
+
+    // A cursor is only a place in the order, whoever's page it came from.
+    for list in ["poses", "violations"] {
+      page = bolt.admin.get("{bolt.path}/{list}?sort=margin&limit=1")
+      expect margins(acme.admin.get("{acme.path}/{list}?sort=margin&after={page.text_at("next")}"))
+        == [3, 5]
+    }
+
+    pose = bolt.admin.get("{bolt.path}/poses").text_at("items.0.id")
+    expect acme.admin.get("{acme.path}/poses/{pose}").status() == 404
+    expect ours.submit(their_model, 0, 0).status() == 400
   })
 }

@@ -36,8 +36,9 @@ pub fn signed_up(name: Str) -> User {
 // An integrator. Its routes begin with `path`.
 pub data Firm { path: Text, admin: TestClient, admin_id: Text }
 
-pub fn add_firm(name: Str) -> Firm {
-  admin = signed_up("{name}-admin")
+pub fn add_firm(name: Str) -> Firm { add_firm_for(name, signed_up("{name}-admin")) }
+
+pub fn add_firm_for(name: Str, admin: User) -> Firm {
   body = json.object().put("name", name).put("admin_id", admin.id).finish()
   id = logged_in("operator").post("/integrators", body).text_at("id")
   Firm { path: "/integrators/{id}", admin: admin.client, admin_id: admin.id }
