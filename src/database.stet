@@ -153,5 +153,14 @@ pub Migrations is db.Schema {
           select 1 from pose where pose.integrator = old.integrator and pose.id = old.pose_id)
         """,
     ).ignorable(),
+    // It's null for a pose that came with no idempotency key.
+    db.step("add_pose_request_hash", "alter table pose add column request_hash bytea").ignorable(),
+    db.step(
+      "index_pose_by_request",
+      """
+        create unique index concurrently if not exists pose_by_request
+        on pose (integrator, cell_id, request_hash) where request_hash is not null
+        """,
+    ),
   ]
 }

@@ -211,10 +211,6 @@ fn add_twins() -> List<(Firm, CellController, Text)> {
   [acme, bolt].map(firm => (copy firm, firm.add_controller("Volt", "weld"), firm.add_model("arm")))
 }
 
-fn CellController.post_under(self, key: Str, body: Str) -> Reply {
-  @client.with_header("idempotency-key", key).post("/poses", body)
-}
-
 fn expect_margins(firm: Firm, expected: [Int]) {
   for list in ["poses", "violations"] {
     page = firm.admin.get("{firm.path}/{list}?sort=margin")

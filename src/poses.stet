@@ -2,6 +2,7 @@
 import error
 import format
 import json { Json }
+import sha256
 import sql { Row }
 import server/db { Tx }
 import server/http { Created, SignedIn }
@@ -40,9 +41,14 @@ Receipt is row_ids.Searchable { skip violations }
 
 data NewViolation is Row { pose_id: Id<Poses>, violation: Violation }
 
-fn submit(caller: SignedIn<Text>, edit tx: Tx, new: NewPose) -> Created<Receipt> {
+fn submit(
+  caller: SignedIn<Text>,
+  edit tx: Tx,
+  new: NewPose,
+  request: http.Request,
+) -> Created<Receipt> {
   // What's stored is the pose that was sent, with the verdict of its own model on its own angles.
-  claim before store(_, _, pose, verdict) {
+  claim before store(_, _, pose, verdict, _) {
     identical(pose, new) and any models.find_arm(_, _, id) returned found {
       id == new.model_id and found is some(model) and identical(verdict, model.judge(new.angles))
     }
@@ -51,7 +57,7 @@ fn submit(caller: SignedIn<Text>, edit tx: Tx, new: NewPose) -> Created<Receipt>
   // It's stored once, and the controller is told just what was stored.
   claim store.calls.size <= 1
   claim if succeeds {
-    any store(_, _, _, verdict) returned id {
+    any store(_, _, _, verdict, _) returned id {
       result.value.id == id
         and result.value.flagged == verdict.flagged
         and result.value.margin == verdict.margin
@@ -63,7 +69,7 @@ fn submit(caller: SignedIn<Text>, edit tx: Tx, new: NewPose) -> Created<Receipt>
   model = models.find_arm(edit tx, controller.models(), new.model_id)
     else fail invalid("model_id", "isn't one of the integrator's models")
   verdict = model.judge(new.angles) catch flaw { fail refusal(flaw) }
-  id = store(controller, edit tx, new, verdict)
+  id = store(controller, edit tx, new, verdict, request.header("idempotency-key"))
   Created(Receipt {
     id,
     flagged: verdict.flagged,
@@ -72,14 +78,30 @@ fn submit(caller: SignedIn<Text>, edit tx: Tx, new: NewPose) -> Created<Receipt>
   })
 }
 
-fn store(controller: Controller, edit tx: Tx, new: NewPose, verdict: Verdict) -> Id<Poses> {
-  id = row.required(tx.execute_one<Id<Poses>>("""
-    insert into {controller.poses()} (cell_id, model_id, label, recorded_at, angles, flagged, margin)
+// Returns the pose's id, which is that of its first try if this is a retry. The library answers
+// most retries itself, but not one that comes after a day, or with another of the cell's keys.
+fn store(
+  controller: Controller,
+  edit tx: Tx,
+  new: NewPose,
+  verdict: Verdict,
+  idempotency_key: Str?,
+) -> Id<Poses> {
+  request_hash = idempotency_key.map(key => sha256.sha256(json.quote(key) + json.encode(new)))
+  added = tx.execute_one<Id<Poses>>("""
+    insert into {controller.poses()}
+      (cell_id, model_id, label, recorded_at, angles, flagged, margin, request_hash)
     values (
       {controller.cell_id}, {new.model_id}, {new.label}, coalesce({new.recorded_at}, now()),
-      {json.AsText(new.angles)}, {verdict.flagged}, {verdict.margin})
+      {json.AsText(new.angles)}, {verdict.flagged}, {verdict.margin}, {request_hash})
+    on conflict (integrator, cell_id, request_hash) where request_hash is not null do nothing
     returning id
+    """)
+  id = added else return row.required(tx.one<Id<Poses>>("""
+    select id from {controller.poses()}
+    where cell_id = {controller.cell_id} and request_hash = {request_hash}
     """))
+
   rows = verdict.violations.map(violation => NewViolation { pose_id: id, violation })
   _ = tx.insert_all(controller.violations(), rows)
   id

@@ -1,6 +1,6 @@
 import keys
 import tasks
-import server/scenarios { anonymous }
+import server/scenarios { anonymous, day, kill, start, wait }
 import server/test_db
 import ./scenes { CellController, Firm, add_firm, pose_json, with_field, with_server }
 
@@ -110,5 +110,55 @@ test "controllers submit at the same time, and twins are recorded once" {
 
     expect statuses.all(status => status == 201)
     expect has_rows(poses: 4, violations: 4)
+  })
+}
+
+test "a retry isn't recorded again after the cell's key is replaced, or after a long outage" {
+  with_server(() => {
+    (acme, weld, model) = set_up("acme")
+    body = pose_json(model, -1, 130_000)
+    receipt = weld.post_under("P7", body)
+    expect acme.admin.delete(weld.key_path).status() == 204
+    expect weld.post_under("P7", body).status() == 401
+
+    renewed = acme.add_key(weld.cell_id, "renewed")
+    expect renewed.post_under("P7", body).body == receipt.body
+    kill()
+    wait(day * 3)
+    start([])
+    expect renewed.post_under("P7", body).body == receipt.body
+    expect has_rows(poses: 1, violations: 2)
+  })
+}
+
+test "a retry is recorded once if it races its first try under another of the cell's keys" {
+  with_server(() => {
+    (acme, weld, model) = set_up("acme")
+    controllers = [acme.add_key(weld.cell_id, "renewed"), weld]
+    ids = simulate(only: [], () => tasks.map_index(2, i => {
+      controllers[i].post_under("P7", pose_json(model, -1, 130_000)).text_at("id")
+    }))
+
+    expect ids[0] == ids[1] and has_rows(poses: 1, violations: 2)
+  })
+}
+
+test "a pose that isn't a retry is never taken for one" {
+  with_server(() => {
+    (acme, weld, model) = set_up("acme")
+    (body, other) = (pose_json(model, -1, 0), pose_json(model, -2, 0))
+    replies = [
+      weld.client.post("/poses", body),
+      weld.client.post("/poses", body),
+      weld.post_under("", body),
+      weld.post_under("", body),
+      weld.post_under("P7", body),
+      weld.post_under("P8", body),
+      acme.add_key(weld.cell_id, "renewed").post_under("P7", other),
+      acme.add_controller("Volt", "glue").post_under("P7", body),
+    ]
+    expect replies.all(reply => reply.status() == 201)
+    expect weld.post_under("P7", other).text_at("code") == "key_reused"
+    expect has_rows(poses: 8, violations: 8)
   })
 }

@@ -93,10 +93,13 @@ pub data CellController { client: TestClient, cell_id: Text, key_path: Text }
 
 // Adds a cell, and a key for it.
 pub fn Firm.add_controller(self, customer: Str, cell: Str) -> CellController {
-  cell_id = @add_cell(customer, cell)
+  @add_key(@add_cell(customer, cell), "{customer}-{cell}")
+}
+
+pub fn Firm.add_key(self, cell_id: Str, client_name: Str) -> CellController {
   path = "{@path}/cells/{cell_id}/keys"
   made = @admin.post(path, key_json(@admin))
-  client = as_user("{customer}-{cell}").with_header("authorization", "Bearer {made.text_at("key")}")
+  client = as_user(client_name).with_header("authorization", "Bearer {made.text_at("key")}")
   CellController { client, cell_id, key_path: "{path}/{made.text_at("id")}" }
 }
 
@@ -107,6 +110,10 @@ pub fn pose_json(model_id: Str, elbow: Int, wrist: Int) -> Text {
 
 pub fn CellController.submit(self, model_id: Str, elbow: Int, wrist: Int) -> Reply {
   @client.post("/poses", pose_json(model_id, elbow, wrist))
+}
+
+pub fn CellController.post_under(self, key: Str, body: Str) -> Reply {
+  @client.with_header("idempotency-key", key).post("/poses", body)
 }
 
 // An integrator with five poses, a minute apart. Their violations' margins tell them apart.
