@@ -117,6 +117,11 @@ def check_poses(firm, rng, model, reach, count):
     for angles, verdict in zip(poses, firm.submit(model_id, poses)):
         expected = expected_violations(model, angles)
         assert verdict["violations"] == expected and verdict["flagged"] == bool(expected), (angles, verdict)
+        worst_first = sorted(expected, key=lambda violation: (-violation["margin"], violation["joint"]))
+        assert verdict["margin"] == (worst_first[0]["margin"] if expected else 0), (angles, verdict)
+        stored = firm.get(f"/poses/{verdict['id']}")
+        assert (stored["angles"], stored["violations"]) == (angles, worst_first), (angles, stored)
+        assert (stored["flagged"], stored["margin"]) == (verdict["flagged"], verdict["margin"]), (verdict, stored)
         margins += [violation["margin"] for violation in expected]
     return margins
 
