@@ -7,8 +7,6 @@ with scenarios, Keys, keys.KeyChecks = scenes.database_password()
 
 fn set_up_integrator(name: Str) -> Customer {
   firm = add_firm(name)
-  engineer = firm.hire("{name}-engineer", "engineer").client
-  quality = firm.hire("{name}-quality", "quality").client
   (model, _) = (firm.add_model("{name} arm"), firm.add_model("{name} unused arm"))
   weld = firm.add_controller("{name} customer", "{name} weld")
   glue = firm.add_controller("{name} customer", "{name} glue")
@@ -17,6 +15,8 @@ fn set_up_integrator(name: Str) -> Customer {
     _ = cell.client.post("/poses", with_field(pose_json(model, 0, 130_000), details))
   }
 
+  engineer = firm.hire("{name}-engineer", "engineer").client
+  quality = firm.hire("{name}-quality", "quality").client
   _ = quality.post("{firm.path}/searches", search_json("{name} search", "margin > 0"))
   spare = firm.hire("{name}-spare", "admin")
 
