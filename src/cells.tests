@@ -1,6 +1,6 @@
 import keys
-import server/scenarios
-import ./scenes { add_firm, key_json, with_server }
+import server/scenarios { as_user }
+import ./scenes { add_firm, key_json, pose_json, with_server }
 
 with scenarios, Keys, keys.KeyChecks = scenes.database_password()
 
@@ -49,5 +49,37 @@ test "nobody manages the keys of another integrator's cell" {
     own_cell = "{bolt.path}/cells/{bolt.add_cell("Volt", "weld")}"
     _ = bolt.admin.delete("{own_cell}/keys/{id}")
     expect acme.admin.get(acme.path + path).int_at("items.size") == 1
+  })
+}
+
+test "a key outlasts its maker, and is only revoked through its own cell" {
+  with_server(() => {
+    acme = add_firm("acme")
+    (eve, model) = (acme.hire("eve", "engineer"), acme.add_model("arm"))
+    (weld, glue) = (acme.add_cell("Volt", "weld"), acme.add_cell("Volt", "glue"))
+    made = eve.client.post("{acme.path}/cells/{weld}/keys", key_json(eve.client))
+    controller = as_user("weld").with_header("authorization", "Bearer {made.text_at("key")}")
+    expect acme.admin.delete("{acme.path}/people/{eve.id}").status() == 204
+    expect acme.admin.delete("{acme.path}/cells/{glue}/keys/{made.text_at("id")}").status() == 204
+
+    pose = controller.post("/poses", pose_json(model, 0, 0)).text_at("id")
+    expect acme.admin.get("{acme.path}/poses/{pose}").text_at("cell_id") == weld
+  })
+}
+
+test "renaming a cell renames it in its earlier poses, and no other cell" {
+  with_server(() => {
+    acme = add_firm("acme")
+    (weld, glue) = (acme.add_controller("Volt", "weld"), acme.add_controller("Volt", "glue"))
+    model = acme.add_model("arm")
+    _ = weld.submit(model, -2, 0)
+    _ = glue.submit(model, -1, 0)
+    renamed = `{"customer":"Amp","name":"pack"}`
+    expect acme.admin.put("{acme.path}/cells/{weld.cell_id}", renamed).status() == 204
+    for list in ["poses", "violations"] {
+      page = acme.admin.get("{acme.path}/{list}?sort=-margin")
+      names = ["0.customer", "0.cell", "1.customer", "1.cell"].map(at => page.text_at("items.{at}"))
+      expect names == ["Amp", "pack", "Volt", "glue"]
+    }
   })
 }

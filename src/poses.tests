@@ -87,6 +87,41 @@ test "a key only submits poses, until it's revoked" {
   })
 }
 
+test "a pose that races its key's revocation is kept or refused, and none comes after it" {
+  with_server(() => {
+    (acme, weld, model) = set_up("acme")
+    outcomes = simulate(only: [], () => tasks.map_index(2, i => {
+      if i == 0 { return weld.submit(model, -1, 0).status() }
+      expect acme.admin.delete(weld.key_path).status() == 204
+      acme.admin.get("{acme.path}/poses").int_at("total")
+    }))
+
+    (status, kept) = (outcomes[0], outcomes[1])
+    expect (status, kept) is (201, 1) | (401, 0)
+    expect has_rows(poses: kept, violations: kept)
+  })
+}
+
+test "a pose that races its model's deletion either keeps the model or is refused" {
+  with_server(() => {
+    (acme, weld, model) = set_up("acme")
+    statuses = simulate(only: [], () => tasks.map_index(2, i => {
+      reply = if i == 0 {
+        weld.submit(model, -1, 0)
+      } else {
+        acme.admin.delete("{acme.path}/models/{model}")
+      }
+
+      reply.status()
+    }))
+
+    // If the model goes after the pose has read it, the foreign key refuses the pose with 409.
+    expect statuses is [201, 409] | [400, 204] | [409, 204]
+    kept = if statuses[0] == 201 { 1 } else { 0 }
+    expect has_rows(poses: kept, violations: kept)
+  })
+}
+
 test "a retry doesn't record a pose twice, whatever fails" {
   set_time_limit(5m)
   with_server(() => {
