@@ -6,14 +6,15 @@
 - **May several tables limit one joint?** Yes, and the joint has to be within all of them.
 - **What if no whole angle is left?** Rounding inwards, or two tables that disagree, can put the lower limit above the upper. Every angle is then flagged, since none is within the exact limits.
 - **Who adds integrators and people?** The operator adds an integrator with its first admin, and admins invite the rest. No mail is sent, so there's no password reset: someone who forgets theirs opens a new account and is invited again. An integrator should therefore have two admins.
+- **How long does an idempotency key last?** For a pose, as long as the pose, so that rule 7 holds after an outage or a change of the cell's key. A controller that means to record an identical pose again has to send a new idempotency key, or none.
 - **How long are poses kept?** For ever. Poses, cells and integrators can't be deleted, and there's no quota, since only integrators that the operator added can store anything.
 
 ## Rules that must always hold
 1. A model is refused unless each table's driving angles strictly increase and every lower limit is at most its upper limit.
 2. At a breakpoint the limit is exactly the table's value.
 3. Between breakpoints a limit lies between its neighbours' values, and rounding only ever narrows the range.
-4. A pose is flagged exactly when some joint is outside the range worked out from that pose's own angles.
-5. An integrator sees only its own customers' cells. Its counts, pages and sheets never reflect another integrator's poses.
+4. A pose is flagged exactly when some joint is outside the range worked out from that pose's own angles. Its margin is its worst violation's, and no joint has two.
+5. An integrator sees only its own customers' cells. Its counts, pages, sheets and refusals never reflect another integrator's poses.
 6. A controller's key submits poses for its own cell and does nothing else, and stops when it's revoked.
 7. A pose that was accepted is kept with all of its violations, and a retry under the same idempotency key doesn't record it twice.
 
@@ -22,6 +23,7 @@
 - A model has 1 to 100 joints, and its request at most 1 MiB. Any other request has at most 64 KiB.
 - A model can't be changed, so a revision is a new model. One that has poses can't be deleted (409), and a pose whose model is deleted just as it arrives gets 400 or 409.
 - A pose has an angle for each of its model's joints, and no others. A cell may submit poses for any of its integrator's models.
+- The reply to a pose lists its violations in the order of the model's joints, and a stored pose lists the worst first.
 - If a joint's range is empty, its margin is from the limit that it's furthest past.
 - A retry is the same pose from the same cell under the same idempotency key. It gets the first reply, however late it comes and whichever of the cell's keys sends it. A different pose under an idempotency key that the same controller's key used in the last day gets 409.
 - A pose's `recorded_at` is in the years 1 to 9999, and is the time that it arrived if it's left out.
