@@ -33,7 +33,7 @@ spec fn was_admitted(colleague: access.Colleague) -> Bool {
   any access.admit_as(_, _, _, _) returned admitted { identical(admitted, colleague) }
 }
 
-// These are the only other ways to read a table, or to look past one integrator's rows. A `column`
+// These are the only other ways to reach a table, or to look past one integrator's rows. A `column`
 // tells the library whether a repeated reply's row is still there.
 claim never uses tables.OfTenant.readable except [
   access.Colleague.poses,
@@ -43,6 +43,18 @@ claim never uses tables.OfTenant.readable except [
   access.Colleague.searches,
   access.Controller.models,
   access.accept_invitation,
+]
+
+claim never uses tables.OfTenant.writable except [
+  access.Controller.poses,
+  access.Controller.violations,
+  access.Engineer.models,
+  access.Engineer.cells,
+  access.Colleague.searches,
+  access.Admin.people,
+  access.Admin.invitations,
+  access.accept_invitation,
+  access.new_integrator,
 ]
 
 claim never uses tables.OfTenant.readable_in except [access.integrators_of]
