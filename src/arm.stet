@@ -157,6 +157,7 @@ pub fn Arm.check(self, angles: Angles) -> List<Violation> {
 
   var violations = List<Violation>()
   for at, joint in @joints {
+    // Only earlier joints have been reported, so this one is new and belongs last.
     invariant every found in violations { @joints[..at].any(done => done == found.joint) }
 
     if @violation_of(joint, angles) is some(found) { violations.push(found) }
