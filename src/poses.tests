@@ -197,3 +197,15 @@ test "a pose that isn't a retry is never taken for one" {
     expect has_rows(poses: 8, violations: 8)
   })
 }
+
+test "a retry gets the first reply, whatever order it lists its angles in" {
+  with_server(() => {
+    (acme, weld, model) = set_up("acme")
+    body = pose_json(model, -1, 0)
+    receipt = weld.post_under("P7", body)
+    reordered = body.replace(`"elbow":-1,"wrist":0`, `"wrist":0,"elbow":-1`)
+    retrier = each(weld, acme.add_key(weld.cell_id, "renewed"))
+    expect reordered != body and retrier.post_under("P7", reordered).body == receipt.body
+    expect has_rows(poses: 1, violations: 1)
+  })
+}
