@@ -1,0 +1,85 @@
+// Compares drawn runs of poses with a plain model of retries. The model only knows what a pose
+// means, and each request spells it in a way of its own.
+import json
+import keys
+import random { Rng }
+import server/scenarios { day, move_clock }
+import server/test_db
+import ./plain_search { pick }
+import ./scenes { add_firm, with_server }
+
+with scenarios, Keys, keys.KeyChecks = scenes.database_password()
+
+data Pose {
+  model_id: Text,
+  elbow: Int = -1,
+  wrist: Int = 0,
+  label: Text? = none,
+  second: Int? = none,
+}
+
+// Each differs from the first in just one way.
+fn near_poses(model_id: Text, other_model_id: Text) -> List<Pose> {
+  [
+    Pose { model_id },
+    Pose { model_id: other_model_id },
+    Pose { model_id, elbow: 0, wrist: -1 },
+    Pose { model_id, label: "P1" },
+    Pose { model_id, second: 1 },
+  ]
+}
+
+fn Pose.spelled(self, edit rng: Rng) -> Text {
+  angles =
+    spelled_object(edit rng, [("shoulder", "0"), ("elbow", "{@elbow}"), ("wrist", "{@wrist}")])
+  model_id = pick(edit rng, [copy @model_id, @model_id.upper_ascii()])
+  var members: List<(Text, Text)> = [("model_id", json.quote(model_id)), ("angles", angles)]
+  if @label is not none or rng.chance(0.5) { members.push(("label", json.encode(@label))) }
+  if @second is some(second) {
+    times: List<Text> = ["2027-02-01T10:00:0{second}Z", "2027-02-01T11:00:0{second}.000+01:00"]
+    members.push(("recorded_at", json.quote(pick(edit rng, times))))
+  }
+
+  spelled_object(edit rng, members)
+}
+
+fn spelled_object(edit rng: Rng, take members: List<(Text, Text)>) -> Text {
+  rng.shuffle(edit members)
+  gap = pick(edit rng, ["", " "])
+  "\{" + members.map(((name, value)) => "{json.quote(name)}:{gap}{value}").join(",{gap}") + "}"
+}
+
+test "a pose is recorded once under each idempotency key, however it's spelled" (seed: u64) {
+  set_time_limit(5m)
+  with_server(() => {
+    var rng = random.new(seed)
+    acme = add_firm("acme")
+    poses = near_poses(acme.add_model("small"), acme.add_model("large"))
+    weld = acme.add_controller("Volt", "weld")
+    controllers = [acme.add_key(weld.cell_id, "renewed"), acme.add_controller("Volt", "glue"), weld]
+
+    var receipts = Map<(Text, Text, Pose), Text>()  // By the cell and the idempotency key.
+    var used_today = Set<(Text, Text)>()            // Controllers' keys, with idempotency keys.
+    for _ in 0..60 {
+      if rng.chance(0.15) {
+        move_clock(day * 2)
+        used_today = Set()
+      }
+
+      (controller, pose) = (pick(edit rng, controllers), pick(edit rng, poses))
+      key: Text = pick(edit rng, ["P7", "P8"])
+      reply = controller.post_under(key, pose.spelled(edit rng))
+      is_new_today = used_today.add((controller.key_path, key))
+      if receipts.get((controller.cell_id, key, pose)) is some(first) {
+        expect reply.status() == 201 and reply.body == first
+      } else if is_new_today {
+        expect reply.status() == 201
+        receipts[(controller.cell_id, key, pose)] = reply.body
+      } else {
+        expect reply.status() == 409 and reply.text_at("code") == "key_reused"
+      }
+
+      expect test_db.rows("select id from pose").size == receipts.size
+    }
+  })
+}
