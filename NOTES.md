@@ -25,7 +25,7 @@
 - A pose has an angle for each of its model's joints, and no others. A cell may submit poses for any of its integrator's models.
 - The reply to a pose lists its violations in the order of the model's joints, and a stored pose lists the worst first.
 - If a joint's range is empty, its margin is from the limit that it's furthest past.
-- A retry is the same pose from the same cell under the same idempotency key. It gets the first reply, however late it comes and whichever of the cell's keys sends it. A different pose under an idempotency key that the same controller's key used in the last day gets 409.
+- A retry is the same pose from the same cell under the same idempotency key. It gets the first reply, however late it comes, however its JSON is laid out and whichever of the cell's keys sends it. But a controller's key that has used an idempotency key in the last day gets 409 for any other pose under it. An empty idempotency key gets 400.
 - A pose's `recorded_at` is in the years 1 to 9999, and is the time that it arrived if it's left out.
 - A name or a label has 1 to 100 characters, isn't blank and has no character below a space. Names are compared exactly, apart from accounts', which ignore case.
 - A model's or a saved search's name is unique in its integrator, and a cell's for its customer. A customer is just a name on its cells.

@@ -59,24 +59,21 @@ test "a pose is recorded once under each idempotency key, however it's spelled" 
     controllers = [acme.add_key(weld.cell_id, "renewed"), acme.add_controller("Volt", "glue"), weld]
 
     var receipts = Map<(Text, Text, Pose), Text>()  // By the cell and the idempotency key.
-    var used_today = Set<(Text, Text)>()            // Controllers' keys, with idempotency keys.
+    var used_today = Map<(Text, Text), Pose>()  // By the controller's key and the idempotency key.
     for _ in 0..60 {
       if rng.chance(0.15) {
         move_clock(day * 2)
-        used_today = Set()
+        used_today = Map()
       }
 
       (controller, pose) = (pick(edit rng, controllers), pick(edit rng, poses))
       key: Text = pick(edit rng, ["P7", "P8"])
       reply = controller.post_under(key, pose.spelled(edit rng))
-      is_new_today = used_today.add((controller.key_path, key))
-      if receipts.get((controller.cell_id, key, pose)) is some(first) {
-        expect reply.status() == 201 and reply.body == first
-      } else if is_new_today {
-        expect reply.status() == 201
-        receipts[(controller.cell_id, key, pose)] = reply.body
-      } else {
+      if used_today.get_or_insert((controller.key_path, key), pose) != pose {
         expect reply.status() == 409 and reply.text_at("code") == "key_reused"
+      } else {
+        first = receipts.get_or_insert((controller.cell_id, key, pose), reply.body)
+        expect reply.status() == 201 and reply.body == first
       }
 
       expect test_db.rows("select id from pose").size == receipts.size

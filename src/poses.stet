@@ -6,6 +6,7 @@ import sha256
 import sql { Row }
 import server/db { Tx }
 import server/http { Created, SignedIn }
+import server/repeats
 import server/row
 import server/row_ids { Id }
 import server/verbs { Verbs }
@@ -17,7 +18,8 @@ import ./refusals { invalid }
 
 pub fn add_routes(edit router: http.Router<Text>) {
   router.with(http.Options { caller_kinds: ["device"] }, group => {
-    group.change("POST /poses", submit)
+    // The library would compare a retry's bytes, so `store` takes the idempotency key itself.
+    group.change("POST /poses", submit, key: :ignored)
   })
 
   router.query("GET /integrators/:integrator/poses/:id", show_pose)
@@ -69,7 +71,7 @@ fn submit(
   model = models.find_arm(edit tx, controller.models(), new.model_id)
     else fail invalid("model_id", "isn't one of the integrator's models")
   verdict = model.judge(new.angles) catch flaw { fail refusal(flaw) }
-  id = store(controller, edit tx, new, verdict, request.header("idempotency-key"))
+  id = store(controller, edit tx, new, verdict, attempt_of(request, caller, new))
   Created(Receipt {
     id,
     flagged: verdict.flagged,
@@ -78,17 +80,73 @@ fn submit(
   })
 }
 
-// Returns the pose's id, which is that of its first try if this is a retry. The library answers
-// most retries itself, but not one that comes after a day, or with another of the cell's keys.
+// A request that has an idempotency key. `key` keeps a different pose from using it for a day, and
+// `hash` is stored with the pose, so it finds a retry however late and under any of the cell's
+// keys. Poses from earlier builds were stored with `hash_as_sent`.
+data Attempt { key: repeats.Key, hash: Hash, hash_as_sent: Hash }
+
+type Hash = [u8; 32]
+
+fn attempt_of(request: http.Request, caller: SignedIn<Text>, new: NewPose) -> Attempt? {
+  text = try request.header("idempotency-key")
+  if text.is_empty() {
+    fail error.with_field(error.bad_request("can't be empty", code: "odd_key"), "idempotency-key")
+  }
+
+  // The order of a JSON object's members means nothing, and a retry's may differ.
+  angles = Map.of(new.angles.keys().sorted(), joint => (copy joint, new.angles[joint]))
+  sorted = NewPose { ..copy new, angles }
+  Attempt {
+    key: repeats.key(request, whose: caller.id, text, compared: sorted),
+    hash: hash_of(text, sorted),
+    hash_as_sent: hash_of(text, new),
+  }
+}
+
+fn hash_of(key: Str, new: NewPose) -> Hash { sha256.sha256(json.quote(key) + json.encode(new)) }
+
+// Returns the pose's id, which is that of its first try if this is a retry.
 fn store(
   controller: Controller,
   edit tx: Tx,
   new: NewPose,
   verdict: Verdict,
-  idempotency_key: Str?,
+  keyed: Attempt?,
 ) -> Id<Poses> {
-  request_hash = idempotency_key.map(key => sha256.sha256(json.quote(key) + json.encode(new)))
-  added = tx.execute_one<Id<Poses>>("""
+  attempt = keyed else return row.required(insert(controller, edit tx, new, verdict, none))
+  match tx.claim_key(attempt.key) {
+    :first | :lapsed => {
+      // A twin under another of the cell's keys can be stored between the look and the insert.
+      id = first_try(controller, edit tx, attempt)
+        else insert(controller, edit tx, new, verdict, attempt.hash)
+        else row.required(first_try(controller, edit tx, attempt))
+      tx.remember("")
+      id
+    }
+    :same(_) => row.required(first_try(controller, edit tx, attempt))
+    :different(key_reused) => fail key_reused
+    :running => fail repeats.still_running()
+    :unsettled => fail repeats.unsettled()
+  }
+}
+
+fn first_try(controller: Controller, edit tx: Tx, attempt: Attempt) -> Id<Poses>? {
+  tx.one<Id<Poses>>("""
+    select id from {controller.poses()}
+    where cell_id = {controller.cell_id} and request_hash in ({attempt.hash}, {attempt.hash_as_sent})
+    order by request_hash = {attempt.hash_as_sent} desc limit 1
+    """)
+}
+
+// Returns none if the cell already has a pose with this hash.
+fn insert(
+  controller: Controller,
+  edit tx: Tx,
+  new: NewPose,
+  verdict: Verdict,
+  request_hash: Hash?,
+) -> Id<Poses>? {
+  id = try tx.execute_one<Id<Poses>>("""
     insert into {controller.poses()}
       (cell_id, model_id, label, recorded_at, angles, flagged, margin, request_hash)
     values (
@@ -97,11 +155,6 @@ fn store(
     on conflict (integrator, cell_id, request_hash) where request_hash is not null do nothing
     returning id
     """)
-  id = added else return row.required(tx.one<Id<Poses>>("""
-    select id from {controller.poses()}
-    where cell_id = {controller.cell_id} and request_hash = {request_hash}
-    """))
-
   rows = verdict.violations.map(violation => NewViolation { pose_id: id, violation })
   _ = tx.insert_all(controller.violations(), rows)
   id

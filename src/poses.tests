@@ -194,6 +194,7 @@ test "a pose that isn't a retry is never taken for one" {
     ]
     expect replies.all(reply => reply.status() == 201)
     expect weld.post_under("P7", other).text_at("code") == "key_reused"
+    expect weld.post_under(" ", body).text_at("code") == "odd_key"
     expect has_rows(poses: 8, violations: 8)
   })
 }
@@ -206,6 +207,23 @@ test "a retry gets the first reply, whatever order it lists its angles in" {
     reordered = body.replace(`"elbow":-1,"wrist":0`, `"wrist":0,"elbow":-1`)
     retrier = each(weld, acme.add_key(weld.cell_id, "renewed"))
     expect reordered != body and retrier.post_under("P7", reordered).body == receipt.body
+    expect has_rows(poses: 1, violations: 1)
+  })
+}
+
+// Changing what's hashed would make each stored pose's retry a new pose.
+test "a retry finds a pose whose hash was stored by this build or an earlier one" {
+  with_server(() => {
+    (_, weld, model) = set_up("acme")
+    body = pose_json(model, -1, 0)
+    receipt = weld.client.post("/poses", body)
+    sorted = body.replace(`"shoulder":0,"elbow":-1`, `"elbow":-1,"shoulder":0`)
+    hash = sha256.sha256(`"P7"` + each(sorted, body))
+    with db.Pool = db.new_pool(), db.Db = test_db.of_scene() {
+      db.transaction(tx => tx.must_change("update pose set request_hash = {hash}"))
+    }
+
+    expect weld.post_under("P7", body).body == receipt.body
     expect has_rows(poses: 1, violations: 1)
   })
 }
