@@ -7,11 +7,14 @@ import json
 import math
 import os
 import random
+import select
 import socket
 import subprocess
 import time
 from concurrent.futures import ThreadPoolExecutor
+from contextlib import contextmanager
 from fractions import Fraction
+from urllib.parse import quote
 
 PORT = int(os.environ["PORT"])
 PASSWORD = "a password for tests"
@@ -146,12 +149,50 @@ def check_largest_models(firm, rng):
 
 def check_largest_sheet(firm):
     joints = [f"{i:03}".ljust(100, "x") for i in range(100)]
-    fixed = [{"at": 0, "lower": 0, "upper": 0}]
-    tables = [{"joint": joint, "driver": joints[i - 1], "breakpoints": fixed} for i, joint in enumerate(joints)]
-    model_id = firm.post("/models", {"name": "m" * 100, "joints": joints, "tables": tables})["id"]
+    model_id = add_pinned_model(firm, "m" * 100, joints)
     firm.submit(model_id, [{joint: n * 100 + i + 1 for i, joint in enumerate(joints)} for n in range(101)])
     rows = csv.DictReader(firm.get("/violations.csv?limit=10000").splitlines())
     assert [int(row["margin"]) for row in rows] == list(range(10_100, 100, -1))
+
+
+def add_pinned_model(firm, name, joints):
+    """Returns the id of a model that allows each joint no angle but 0."""
+    fixed = [{"at": 0, "lower": 0, "upper": 0}]
+    tables = [{"joint": joint, "driver": joints[i - 1], "breakpoints": fixed} for i, joint in enumerate(joints)]
+    return firm.post("/models", {"name": name, "joints": joints, "tables": tables})["id"]
+
+
+@contextmanager
+def slow_searches(searches):
+    """Runs its body while each (firm, path) is being searched, and fails if it outlasts one of them."""
+    clients = []
+    try:
+        for firm, path in searches:
+            client = http.client.HTTPConnection("127.0.0.1", PORT)
+            client.request("GET", firm.path + path, headers={"Authorization": f"Bearer {firm.token}"})
+            clients.append(client)
+        time.sleep(1)
+        yield
+        answered, _, _ = select.select([client.sock for client in clients], [], [], 0)
+        assert not answered, f"it waited for {searches[0][1][:60]}: {answered[0].recv(200)}"
+    finally:
+        for client in clients:
+            client.close()
+
+
+def endless_search():
+    """Tries every way to choose eight of a pose's violations."""
+    condition = " or ".join("^" * up + "margin < 0" for up in range(8))
+    for up in reversed(range(8)):
+        condition = "^" * up + f"violations.any({condition})"
+    return "/poses?filter=" + quote(condition)
+
+
+def check_slow_searches(busy, other):
+    model_id = add_pinned_model(other, "pinned", ["a", "b"])
+    with slow_searches([(busy, endless_search())] * 40):
+        other.submit(model_id, [{"a": 0, "b": 1}])
+        assert other.get("/violations")["total"] == 1
 
 
 def stored_margins(firm):
@@ -171,7 +212,9 @@ def main():
         acme = Integrator("acme")
         margins = check_random_models(acme, rng)
         check_largest_models(Integrator("bolt"), rng)
-        check_largest_sheet(Integrator("cog"))
+        cog = Integrator("cog")
+        check_largest_sheet(cog)
+        check_slow_searches(cog, Integrator("dyn"))
 
         server.kill()
         server.wait()
