@@ -7,9 +7,11 @@ import system
 import server/account
 import server/config
 import server/db { Db }
+import server/db_query
 import server/http
 import server/session
 import server/session_sql
+import server/slots
 import server/tables
 import ./access
 import ./accounts
@@ -32,6 +34,13 @@ claim before access.Colleague.violations(colleague) inside http.run_route {
 spec fn was_admitted(colleague: access.Colleague) -> Bool {
   any access.admit_as(_, _, _, _) returned admitted { identical(admitted, colleague) }
 }
+
+// A client's search can hold a connection for as long as its request lasts. So it only runs in a
+// slot, which limits how many do.
+claim before db_query.Query.page_in(_, _, _, _) inside slots.run_when_free { true }
+claim before db_query.Query.select_count(_) inside slots.run_when_free { true }
+claim never uses db_query.Query.page
+claim never uses db_query.Query.count
 
 // These are the only other ways to reach a table, or to look past one integrator's rows. A `column`
 // tells the library whether a repeated reply's row is still there.

@@ -189,10 +189,34 @@ def endless_search():
 
 
 def check_slow_searches(busy, other):
-    model_id = add_pinned_model(other, "pinned", ["a", "b"])
-    with slow_searches([(busy, endless_search())] * 40):
-        other.submit(model_id, [{"a": 0, "b": 1}])
-        assert other.get("/violations")["total"] == 1
+    """`busy` has the largest sheet's violations, and `other` has none."""
+    busy_model, other_model = (add_pinned_model(firm, "pinned", ["a", "b"]) for firm in (busy, other))
+    other.submit(other_model, [{"a": 0, "b": 1}])
+
+    def check_poses_get_through():
+        busy.submit(busy_model, [{"a": 0, "b": 0}])
+        other.submit(other_model, [{"a": 0, "b": 0}])
+
+    # However one integrator searches, and however often, nobody else waits, and nor do its own poses.
+    slow = " or ".join(f'joint contains "y{i}"' for i in range(499))
+    saved = "/searches/" + busy.post("/searches", {"name": "slow", "filter": slow})["id"]
+    for path, count in [
+        (endless_search(), 600),
+        ("/violations?filter=" + quote(slow), 20),
+        ("/violations.csv?filter=" + quote(slow), 20),
+        (saved + "/violations", 20),
+        (saved + "/violations.csv", 20),
+    ]:
+        with slow_searches([(busy, path)] * count):
+            check_poses_get_through()
+            assert other.get("/violations")["total"] == 1
+
+    # Poses get through even if many integrators do that.
+    crowd, joints = [Integrator(f"crowd{i}") for i in range(6)], [f"j{i}" for i in range(100)]
+    for firm in crowd:
+        firm.submit(add_pinned_model(firm, "wide", joints), [dict.fromkeys(joints, 1)])
+    with slow_searches([(firm, endless_search()) for firm in crowd] * 5):
+        check_poses_get_through()
 
 
 def stored_margins(firm):
