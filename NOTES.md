@@ -17,6 +17,7 @@
 5. An integrator sees only its own customers' cells. Its counts, pages, sheets and refusals never reflect another integrator's poses.
 6. A controller's key submits poses for its own cell and does nothing else, and stops when it's revoked.
 7. A pose that was accepted is kept with all of its violations, and a retry under the same idempotency key doesn't record it twice.
+8. Slow searches never keep a pose waiting for a connection, and one integrator's never keep another's waiting for a turn.
 
 ## Other rules
 - Angles and limits are within ±1,000,000,000 millidegrees. A joint that's exactly on its limit is within it.
@@ -36,4 +37,5 @@
 - A cell's key goes on working after its maker leaves. Revoking a key that the cell doesn't have does nothing, and gets 204.
 - Saved searches are shared: anyone at the integrator may run or delete them. One that couldn't be run isn't saved.
 - A sheet always has the worst matches first, whatever order its saved search has. Text that a spreadsheet would run or convert gets a ' before it.
-- A page has at most 200 poses or violations, or 100 of anything else. A search that takes over 30 seconds gets 504.
+- A page has at most 200 poses or violations, or 100 of anything else.
+- Each server runs 3 of an integrator's searches and sheets at once, and 8 in all. The rest wait their turn. One that takes over 30 seconds, counting that wait, gets 504.

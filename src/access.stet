@@ -39,6 +39,8 @@ pub Colleague is verbs.Caller<Text> {
   }
 }
 
+pub fn Colleague.integrator_id(self) -> Str { @integrator.id }
+
 // An engineer or an admin.
 pub check Engineer { colleague: Colleague }
 

@@ -16,7 +16,9 @@ pub fn add_routes(edit router: http.Router<Text>) {
   router.change("POST /integrators/:integrator/searches", save)
   router.query("GET /integrators/:integrator/searches", list)
   router.change("DELETE /integrators/:integrator/searches/:id", remove)
-  router.query("GET /integrators/:integrator/searches/:id/violations", run)
+  router.with(search.waits_its_turn, group => {
+    group.read("GET /integrators/:integrator/searches/:id/violations", run)
+  })
 }
 
 data NewSearch is Json { name: Name, filter: Text, sort: Text = "" }
@@ -44,12 +46,12 @@ fn remove(colleague: Colleague, edit tx: Tx, id: Id<Searches>) {
   tx.must_change("delete from {colleague.searches()} where id = {id}")
 }
 
-pub fn find(colleague: Colleague, edit tx: Tx, id: Id<Searches>) -> SavedSearch {
-  error.found(tx.find<SavedSearch>(colleague.searches(), id))
+pub fn find(colleague: Colleague, id: Id<Searches>) -> SavedSearch {
+  error.found(db.find<SavedSearch>(colleague.searches(), id))
 }
 
-fn run(colleague: Colleague, edit tx: Tx, id: Id<Searches>, paging: Paging) -> Results<Finding> {
-  saved = find(colleague, edit tx, id)
+fn run(colleague: Colleague, id: Id<Searches>, paging: Paging) -> Results<Finding> {
+  saved = find(colleague, id)
   query = search.violation_query(colleague, saved.filter, saved.sort)
-  search.results<Finding>(edit tx, query, paging)
+  search.results<Finding>(colleague, query, paging)
 }

@@ -2,22 +2,26 @@
 // here comes from access.stet, so neither can reach another integrator's rows. Each is made before
 // `db_query.build` asks for it, since main.stet's claims can't be followed into that closure.
 import csv { Csv }
+import error
 import filters { Filter }
 import json { Json }
 import sql { Row }
-import server/db { Tx }
+import server/db
 import server/db_query { Query, column }
 import server/http
 import server/owned
 import server/row
 import server/row_ids { Id }
+import server/slots
 import server/verbs { Verbs }
 import ./access { Cells, Colleague, Models, Poses }
 import ./poses { Pose }
 
 pub fn add_routes(edit router: http.Router<Text>) {
-  router.query("GET /integrators/:integrator/poses", search_poses)
-  router.query("GET /integrators/:integrator/violations", search_violations)
+  router.with(waits_its_turn, group => {
+    group.read("GET /integrators/:integrator/poses", search_poses)
+    group.read("GET /integrators/:integrator/violations", search_violations)
+  })
 }
 
 pub type Paging = owned.Wanted<200>
@@ -26,10 +30,37 @@ pub type Paging = owned.Wanted<200>
 pub data Results<T> { items: List<T>, next: Text?, total: Int }
 pub Results<T: Json> is Json
 
-pub fn results<T: Row + Owned>(edit tx: Tx, query: Query, paging: Paging) -> Results<T> {
-  page = query.page_in<T>(edit tx, paging.page())
-  Results { items: page.items, next: page.next, total: row.required(tx.one(query.select_count())) }
+pub fn results<T: Row + Owned>(colleague: Colleague, query: Query, paging: Paging) -> Results<T> {
+  in_turn(colleague, () => db.snapshot(tx => {
+    page = query.page_in<T>(edit tx, paging.page())
+    Results {
+      items: page.items,
+      next: page.next,
+      total: row.required(tx.one(query.select_count())),
+    }
+  }))
 }
+
+// Of a server's 16 connections, 14 may be in a transaction. Searches leave six of those for poses
+// and other changes, and it takes three integrators to keep a fourth's searches waiting.
+const max_searches = 8
+const max_searches_per_integrator = 3
+
+const time_limit = 30s
+
+// With a time limit of their own, waiting searches don't take the places of other requests. Their
+// routes are a `read`, since a `query` would hold a connection while it waited.
+pub const waits_its_turn = http.Options { time_limit }
+
+// Each statement checks the colleague's role again, so losing it during the wait gets 404.
+pub fn in_turn<R>(colleague: Colleague, run: fn() -> R fails error.Error) -> R {
+  own_slots = "searches of {colleague.integrator_id()}"
+  slots.run_when_free(own_slots, () => max_searches_per_integrator, time_limit, () => {
+    slots.run_when_free("searches", () => max_searches, time_limit, run) else fail too_slow()
+  }) else fail too_slow()
+}
+
+fn too_slow() -> error.Error { error.new(504, "a search didn't get its turn in time") }
 
 fn parse_filter(text: Str) -> Filter {
   if text.is_blank() { filters.everything() } else { filters.parse(text) }
@@ -43,12 +74,7 @@ data Search is http.Query { filter: Text = "", sort: Text = "" }
 
 // ## Poses
 
-fn search_poses(
-  colleague: Colleague,
-  edit tx: Tx,
-  search: Search,
-  paging: Paging,
-) -> Results<Pose> {
+fn search_poses(colleague: Colleague, search: Search, paging: Paging) -> Results<Pose> {
   (filter, sort) = (parse_filter(search.filter), parse_sort(search.sort, if_blank: "-recorded_at"))
   (of_poses, of_violations) = (pose_table(colleague), bare_violation_table(colleague))
   query = db_query.build("poses", filter, sort, name => match name {
@@ -57,7 +83,7 @@ fn search_poses(
     else => panic("no relation leads to another table")
   })
 
-  results<Pose>(edit tx, query, paging)
+  results<Pose>(colleague, query, paging)
 }
 
 fn pose_table(colleague: Colleague) -> db_query.Table {
@@ -120,13 +146,8 @@ pub data Finding is Json, Row, Csv {
   cell_id: Id<Cells>,
 }
 
-fn search_violations(
-  colleague: Colleague,
-  edit tx: Tx,
-  search: Search,
-  paging: Paging,
-) -> Results<Finding> {
-  results<Finding>(edit tx, violation_query(colleague, search.filter, search.sort), paging)
+fn search_violations(colleague: Colleague, search: Search, paging: Paging) -> Results<Finding> {
+  results<Finding>(colleague, violation_query(colleague, search.filter, search.sort), paging)
 }
 
 // Fails with 400 if the filter or the sort order is wrong. A blank order puts the worst first.

@@ -1,4 +1,5 @@
 import keys
+import tasks
 import server/scenarios { Reply }
 import ./scenes { Firm, add_firm, firm_with_poses, margins, pose_json, with_field, with_server }
 
@@ -112,6 +113,16 @@ test "a search that can't be run is refused" {
       for rest in ["sort=speed", "sort=,", "after=junk", "limit=0"] {
         expect find(acme, what, "", rest).status() == 400
       }
+    }
+  })
+}
+
+test "searches that are sent at once all get their turn" {
+  with_server(() => {
+    firms = ["acme", "bolt", "cog", "dyn"].map(name => firm_with_poses(name))
+    pages = tasks.map_index(40, i => find(firms[i % 4], "violations", "margin > {i}"))
+    for i, page in pages {
+      expect margins(page) == [50, 40, 30, 20, 10].filter(margin => margin > i)
     }
   })
 }
