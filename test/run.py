@@ -35,7 +35,7 @@ def start():
 
 
 def compact(body):
-    return json.dumps(body, separators=(",", ":"))
+    return json.dumps(body, separators=(",", ":"), ensure_ascii=False).encode()
 
 
 def call(token, method, path, body=None, status=200):
@@ -59,8 +59,8 @@ class Integrator:
         admin = call(None, "POST", "/accounts", {"name": name, "password": PASSWORD}, 201)
         added = call(operator["token"], "POST", "/integrators", {"name": name, "admin_id": admin["id"]}, 201)
         self.token, self.path = admin["token"], f"/integrators/{added['id']}"
-        cell = self.post("/cells", {"customer": "Volt", "name": "weld"})
-        self.key = self.post(f"/cells/{cell['id']}/keys", {"label": "plc", "password": PASSWORD})["key"]
+        self.cell_id = self.post("/cells", {"customer": "Volt", "name": "weld"})["id"]
+        self.key = self.post(f"/cells/{self.cell_id}/keys", {"label": "plc", "password": PASSWORD})["key"]
 
     def get(self, path):
         return call(self.token, "GET", self.path + path)
@@ -68,9 +68,9 @@ class Integrator:
     def post(self, path, body, status=201):
         return call(self.token, "POST", self.path + path, body, status)
 
-    def submit(self, model_id, poses):
+    def submit(self, model_id, poses, **details):
         def one(angles):
-            return call(self.key, "POST", "/poses", {"model_id": model_id, "angles": angles}, 201)
+            return call(self.key, "POST", "/poses", {"model_id": model_id, "angles": angles, **details}, 201)
 
         with ThreadPoolExecutor(4) as pool:
             return list(pool.map(one, poses))
@@ -153,6 +153,18 @@ def check_largest_sheet(firm):
     firm.submit(model_id, [{joint: n * 100 + i + 1 for i, joint in enumerate(joints)} for n in range(101)])
     rows = csv.DictReader(firm.get("/violations.csv?limit=10000").splitlines())
     assert [int(row["margin"]) for row in rows] == list(range(10_100, 100, -1))
+
+
+def check_widest_sheet(firm):
+    """Each name has 100 characters of four bytes, and several people download it at once."""
+    wide = "\N{ROBOT FACE}" * 100
+    joints = [chr(0x20000 + i) + wide[1:] for i in range(100)]
+    model_id = add_pinned_model(firm, wide, joints)
+    call(firm.token, "PUT", f"{firm.path}/cells/{firm.cell_id}", {"customer": wide, "name": wide}, 204)
+    firm.submit(model_id, [dict.fromkeys(joints, n + 1) for n in range(100)], label=wide)
+    with ThreadPoolExecutor(3) as pool:
+        for sheet in pool.map(firm.get, ["/violations.csv?limit=10000"] * 3):
+            assert [row["label"] for row in csv.DictReader(sheet.splitlines())] == [wide] * 10_000
 
 
 def add_pinned_model(firm, name, joints):
@@ -239,6 +251,7 @@ def main():
         cog = Integrator("cog")
         check_largest_sheet(cog)
         check_slow_searches(cog, Integrator("dyn"))
+        check_widest_sheet(Integrator("eel"))
 
         server.kill()
         server.wait()
