@@ -1,5 +1,6 @@
 // The worst violations that a search finds, as a sheet for a review meeting.
 import csv
+import tasks
 import server/db
 import server/http { Response }
 import server/row_ids { Id }
@@ -42,6 +43,9 @@ fn download(colleague: Colleague, filter: Str, limit: RowCount) -> Response {
   var sheet = csv.Writer.for_people(',')
   sheet.write_header<Finding>()
   for finding in worst.items {
+    // The largest sheet takes longer to write than a request may compute without a pause.
+    if not tasks.yield_now() { fail search.too_slow() }
+
     sheet.write_record(finding) catch _ { panic("each of a finding's fields fits a cell") }
   }
 

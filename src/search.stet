@@ -60,7 +60,7 @@ pub fn in_turn<R>(colleague: Colleague, run: fn() -> R fails error.Error) -> R {
   }) else fail too_slow()
 }
 
-fn too_slow() -> error.Error { error.new(504, "a search didn't get its turn in time") }
+pub fn too_slow() -> error.Error { error.new(504, "a search ran out of time") }
 
 fn parse_filter(text: Str) -> Filter {
   if text.is_blank() { filters.everything() } else { filters.parse(text) }
