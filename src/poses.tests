@@ -115,8 +115,7 @@ test "a pose that races its model's deletion either keeps the model or is refuse
       reply.status()
     }))
 
-    // If the model goes after the pose has read it, the foreign key refuses the pose with 409.
-    expect statuses is [201, 409] | [400, 204] | [409, 204]
+    expect statuses is [201, 409] | [400, 204]
     kept = if statuses[0] == 201 { 1 } else { 0 }
     expect has_rows(poses: kept, violations: kept)
   })
