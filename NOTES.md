@@ -22,7 +22,7 @@
 ## Other rules
 - Angles and limits are within ±1,000,000,000 millidegrees. A joint that's exactly on its limit is within it.
 - A model has 1 to 100 joints, and its request at most 1 MiB. Any other request has at most 64 KiB.
-- A model can't be changed, so a revision is a new model. One that has poses can't be deleted (409), and a pose whose model is deleted just as it arrives gets 400 or 409.
+- A model can't be changed, so a revision is a new model. One that has poses can't be deleted (409).
 - A pose has an angle for each of its model's joints, and no others. A cell may submit poses for any of its integrator's models.
 - The reply to a pose lists its violations in the order of the model's joints, and a stored pose lists the worst first.
 - If a joint's range is empty, its margin is from the limit that it's furthest past.

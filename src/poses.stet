@@ -68,8 +68,7 @@ fn submit(
   }
 
   controller = access.admit_controller(caller, edit tx)
-  model = models.find_arm(edit tx, controller.models(), new.model_id)
-    else fail invalid("model_id", "isn't one of the integrator's models")
+  model = models.find_arm(edit tx, controller.models(), new.model_id) else fail no_such_model()
   verdict = model.judge(new.angles) catch flaw { fail refusal(flaw) }
   id = store(controller, edit tx, new, verdict, attempt_of(request, caller, new))
   Created(Receipt {
@@ -146,7 +145,7 @@ fn insert(
   verdict: Verdict,
   request_hash: Hash?,
 ) -> Id<Poses>? {
-  id = try tx.execute_one<Id<Poses>>("""
+  added = tx.execute_one<Id<Poses>>("""
     insert into {controller.poses()}
       (cell_id, model_id, label, recorded_at, angles, flagged, margin, request_hash)
     values (
@@ -154,11 +153,18 @@ fn insert(
       {json.AsText(new.angles)}, {verdict.flagged}, {verdict.margin}, {request_hash})
     on conflict (integrator, cell_id, request_hash) where request_hash is not null do nothing
     returning id
-    """)
+    """) catch error.Error { status: 409, .. } {
+    // The model's foreign key refused it, so the model has been deleted since it was read.
+    fail no_such_model()
+  }
+
+  id = try added
   rows = verdict.violations.map(violation => NewViolation { pose_id: id, violation })
   _ = tx.insert_all(controller.violations(), rows)
   id
 }
+
+fn no_such_model() -> error.Error { invalid("model_id", "isn't one of the integrator's models") }
 
 fn refusal(flaw: PoseFlaw) -> error.Error {
   match flaw {
