@@ -99,3 +99,24 @@ test "a stored pose keeps its model, its angles and each of its violations" {
     expect outcome_of("update pose set label = 'P7'") == "saved"
   })
 }
+
+// If Postgres's statistics say that an integrator has no rows, it joins them by trying every pair.
+// So they can't wait for some share of a table to be new, unless only people add its rows.
+test "a table's statistics are due after a thousand new rows, however large it is" {
+  with_old_rows(() => {
+    late = test_db.rows("""
+      with setting as (
+        select oid, option_name as name, option_value::float as value
+        from pg_class, pg_options_to_table(reloptions) where option_name like 'autovacuum_analyze%')
+      select relname from pg_class join pg_attribute on attrelid = pg_class.oid
+      where relkind = 'r' and attname = 'integrator'
+        and relname not in ('model', 'cell', 'saved_search', 'invitation')
+        and 2 > (
+          select count(*) from setting where setting.oid = pg_class.oid
+            and (name = 'autovacuum_analyze_scale_factor' and value = 0
+              or name = 'autovacuum_analyze_threshold' and value <= 1000))
+      order by relname
+      """)
+    expect late == []
+  })
+}
