@@ -162,5 +162,21 @@ pub Migrations is db.Schema {
         on pose (integrator, cell_id, request_hash) where request_hash is not null
         """,
     ),
+    // Until the statistics know of an integrator's rows, its searches try each of its poses with
+    // each of its violations. By default they're only refreshed once a tenth of a table is new.
+    db.step(
+      "analyze_pose_often",
+      """
+        alter table pose
+        set (autovacuum_analyze_scale_factor = 0, autovacuum_analyze_threshold = 1000)
+        """,
+    ).ignorable(),
+    db.step(
+      "analyze_violation_often",
+      """
+        alter table violation
+        set (autovacuum_analyze_scale_factor = 0, autovacuum_analyze_threshold = 1000)
+        """,
+    ).ignorable(),
   ]
 }
