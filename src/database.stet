@@ -178,5 +178,8 @@ pub Migrations is db.Schema {
         set (autovacuum_analyze_scale_factor = 0, autovacuum_analyze_threshold = 1000)
         """,
     ).ignorable(),
+    // This only warns against going back. An older build doesn't sort a pose's angles for its hash,
+    // so it could record a retry twice.
+    db.step("hash_sorted_angles", "select 1 as hash_sorted_angles"),
   ]
 }
