@@ -6,7 +6,9 @@
 - **May several tables limit one joint?** Yes, and the joint has to be within all of them.
 - **What if no whole angle is left?** Rounding inwards, or two tables that disagree, can put the lower limit above the upper. Every angle is then flagged, since none is within the exact limits.
 - **Who adds integrators and people?** The operator adds an integrator with its first admin, and admins invite the rest. No mail is sent, so there's no password reset: someone who forgets theirs opens a new account and is invited again. An integrator should therefore have two admins.
-- **How long does an idempotency key last?** For a pose, as long as the pose, so that rule 7 holds after an outage or a change of the cell's key. A controller that means to record an identical pose again has to send a new idempotency key, or none.
+- **How long does an idempotency key last?** For a pose, as long as the pose, so that rule 7 holds after an outage or a change of the cell's key. A controller that means to record an identical pose again has to send a new idempotency key, or none. One whose keys are a counter that restarts, and that sends no `recorded_at`, is told 201 for a repeated pose that isn't stored again. The alternative is to forget keys after some time, and record a later retry twice.
+- **Should a sheet protect names that look like dates?** A label such as `MAR12`, `DEC-1` or `10 AM` is written as it is, so a spreadsheet may show it as a date or a time. The alternative is a visible ' before every name that has a digit, such as `'arm-6`.
+- **Should an unknown query parameter be refused?** It's ignored, so `?joint=elbow` in place of `?filter=joint = "elbow"` returns every violation. Refusing it would also refuse what proxies and tools add to a link.
 - **How long are poses kept?** For ever. Poses, cells and integrators can't be deleted, and there's no quota, since only integrators that the operator added can store anything.
 
 ## Rules that must always hold
@@ -36,6 +38,6 @@
 - An integrator's last admin can't be removed or demoted (409).
 - A cell's key goes on working after its maker leaves. Revoking a key that the cell doesn't have does nothing, and gets 204.
 - Saved searches are shared: anyone at the integrator may run or delete them. One that couldn't be run isn't saved.
-- A sheet always has the worst matches first, whatever order its saved search has. Text that a spreadsheet would run or convert gets a ' before it.
+- A sheet always has the worst matches first, whatever order its saved search has. Text that a spreadsheet would run as a formula, or change as a number, gets a ' before it.
 - A page has at most 200 poses or violations, or 100 of anything else.
 - Each server runs 3 of an integrator's searches and sheets at once, and 8 in all. The rest wait their turn. One that takes over 30 seconds, counting that wait, gets 504.
