@@ -129,6 +129,7 @@ fn store(
   }
 }
 
+// An earlier build may have stored it under both hashes, and then its reply had the one as sent.
 fn first_try(controller: Controller, edit tx: Tx, attempt: Attempt) -> Id<Poses>? {
   tx.one<Id<Poses>>("""
     select id from {controller.poses()}

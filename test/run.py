@@ -1,6 +1,7 @@
 #!/usr/bin/env python3
-# Drives the built server over a real socket: against exact fractions, at its largest sizes, and
-# across a kill. PROGRAM is its path, PORT is a free port and DATABASE_URL is an empty database.
+# Drives the built server over a real socket: against exact fractions, at its largest sizes, under
+# slow searches and across a kill. PROGRAM is its path, PORT is a free port and DATABASE_URL is an
+# empty database.
 import csv
 import http.client
 import json
