@@ -181,5 +181,13 @@ pub Migrations is db.Schema {
     // This only warns against going back. An older build doesn't sort a pose's angles for its hash,
     // so it could record a retry twice.
     db.step("hash_sorted_angles", "select 1 as hash_sorted_angles"),
+    // A search may look in this for every pose, and that's quicker if it begins with the uuids.
+    db.step(
+      "index_pose_by_point",
+      """
+        create index concurrently if not exists pose_by_point
+        on pose (cell_id, model_id, integrator, label, recorded_at) where label is not null
+        """,
+    ),
   ]
 }

@@ -56,6 +56,7 @@ fn draw_registry(edit rng: Rng, name: Str, size: Int) -> Registry {
     registry.add(details, controller.client.post("/poses", body))
   }
 
+  registry.mark_superseded()
   registry
 }
 
@@ -80,6 +81,25 @@ fn Registry.add(edit self, details: Row, receipt: Reply) {
   @poses.push(pose)
 }
 
+fn Registry.mark_superseded(edit self) {
+  teachings = @poses.map(pose => copy pose.fields)
+  for edit pose in @poses {
+    is_superseded = teachings.any(other => supersedes(other, pose.fields))
+    pose.fields["superseded"] = :flag(is_superseded)
+  }
+}
+
+fn supersedes(later: Row, pose: Row) -> Bool {
+  (:time(later_at), :time(at)) =
+    (later["recorded_at"], pose["recorded_at"]) else panic("it's a time")
+  is_same_point(later, pose) and at < later_at <= Clock.now()
+}
+
+fn is_same_point(a: Row, b: Row) -> Bool {
+  if a["label"] is :null { return a["id"] == b["id"] }
+  ["cell_id", "model_id", "label"].all(name => a[name] == b[name])
+}
+
 fn moment(text: Str) -> Moment { time.parse(text) else panic("it's RFC 3339") }
 
 // Reads a field of a page or a sheet.
@@ -87,7 +107,7 @@ fn value_of(name: Str, text: Str) -> Value {
   match name {
     "id" | "pose_id" | "model_id" | "cell_id" => :id(text)
     "recorded_at" => :time(moment(text))
-    "flagged" => :flag(text == "true")
+    "flagged" | "superseded" => :flag(text == "true")
     "angle" | "lower" | "upper" | "margin" => :number(text.to_int() else panic("it's a number"))
     else => if text.is_empty() { :null } else { :text(text) }
   }

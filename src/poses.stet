@@ -15,6 +15,7 @@ import ./arm { Angles, PoseFlaw, Verdict, Violation }
 import ./models
 import ./names { Name }
 import ./refusals { invalid }
+import ./status
 
 pub fn add_routes(edit router: http.Router<Text>) {
   router.with(http.Options { caller_kinds: ["device"] }, group => {
@@ -185,14 +186,15 @@ pub data Pose is Json, Row {
   recorded_at: Moment,
   flagged: Bool,
   margin: Int,
+  superseded: Bool,
 }
 
 // The integrator's poses, with the names of their models and cells.
 pub fn named(colleague: Colleague) -> sql.Rows<Pose> {
   """
     select pose.id, pose.model_id, model.name as model, pose.cell_id, cell.name as cell,
-      cell.customer, pose.label, pose.recorded_at, pose.flagged, pose.margin
-    from {colleague.poses()}
+      cell.customer, pose.label, pose.recorded_at, pose.flagged, pose.margin, pose.superseded
+    from {status.teachings(colleague)} pose
     join {colleague.models()} on model.id = pose.model_id
     join {colleague.cells()} on cell.id = pose.cell_id
     """

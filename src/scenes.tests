@@ -146,3 +146,42 @@ pub fn search_json(name: Str, filter: Str, sort: Str = "") -> Text {
 
 // Adds members to the front of a JSON object.
 pub fn with_field(body: Str, field: Str) -> Text { "\{{field},{body[1..]}" }
+
+// A cell whose controller teaches points of one model.
+pub data Station { firm: Firm, controller: CellController, model: Text }
+
+pub fn add_station(name: Str) -> Station {
+  firm = add_firm(name)
+  Station {
+    controller: firm.add_controller("Volt", "weld-1"),
+    model: firm.add_model("arm-6"),
+    firm,
+  }
+}
+
+// By default its wrist is 2,500 past the limit. The scene begins a month after that day.
+pub data Taught {
+  at: Text? = "2027-02-01T09:00:00Z",
+  label: Text? = "door/P1",
+  elbow: Int = 45_000,
+  wrist: Int = 92_500,
+}
+
+pub fn flagged_at(time: Str) -> Taught { Taught { at: "2027-02-01T{time}:00Z" } }
+pub fn clean_at(time: Str) -> Taught { Taught { ..flagged_at(time), wrist: 89_000 } }
+
+pub fn Taught.body(self, model_id: Str) -> Text {
+  details = `"label":` + json.encode(@label) + `,"recorded_at":` + json.encode(@at)
+  with_field(pose_json(model_id, @elbow, @wrist), details)
+}
+
+// Returns the pose's id.
+pub fn Station.teach(self, pose: Taught) -> Text {
+  @controller.client.post("/poses", pose.body(@model)).text_at("id")
+}
+
+pub fn Station.get(self, path: Str) -> Reply { @firm.admin.get("{@firm.path}/{path}") }
+
+pub fn Station.find(self, what: Str, filter: Str) -> Reply {
+  @get("{what}?filter={filter.percent_encode()}")
+}

@@ -102,6 +102,7 @@ fn pose_table(colleague: Colleague) -> db_query.Table {
       column("recorded_at", :time),
       column("flagged", :bool),
       column("margin", :int),
+      column("superseded", :bool),
     ],
     rule: filters.everything(),
     relations: [db_query.relation("violations", "id", "violations", "pose_id")],
