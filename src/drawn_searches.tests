@@ -27,7 +27,17 @@ const times = [
 ]
 
 // What an integrator's controllers sent and were told.
-data Registry { firm: Firm, poses: List<Item> = [], violations: List<Item> = [] }
+data Registry { firm: Firm, poses: List<Item> = [] }
+
+const details_of_pose = ["model", "model_id", "customer", "cell", "cell_id", "label", "recorded_at"]
+
+fn Registry.violations(self) -> List<Item> {
+  @poses.flat_map(pose => pose.violations.map(violation => {
+    var fields = copy violation
+    for name in details_of_pose { fields[name] = pose.fields[name] }
+    Item { fields }
+  }))
+}
 
 fn draw_registry(edit rng: Rng, name: Str, size: Int) -> Registry {
   firm = add_firm(name)
@@ -56,7 +66,7 @@ fn draw_registry(edit rng: Rng, name: Str, size: Int) -> Registry {
     registry.add(details, controller.client.post("/poses", body))
   }
 
-  registry.mark_superseded()
+  registry.work_out_statuses()
   registry
 }
 
@@ -71,8 +81,6 @@ fn Registry.add(edit self, details: Row, receipt: Reply) {
     }
 
     pose.violations.push(found)
-    for name, value in details { found[name] = value }
-    @violations.push(Item { fields: found })
   }
 
   pose.fields["id"] = id
@@ -81,11 +89,15 @@ fn Registry.add(edit self, details: Row, receipt: Reply) {
   @poses.push(pose)
 }
 
-fn Registry.mark_superseded(edit self) {
+fn Registry.work_out_statuses(edit self) {
   teachings = @poses.map(pose => copy pose.fields)
   for edit pose in @poses {
     is_superseded = teachings.any(other => supersedes(other, pose.fields))
     pose.fields["superseded"] = :flag(is_superseded)
+    for edit violation in pose.violations {
+      violation["superseded"] = :flag(is_superseded)
+      violation["status"] = :text(if is_superseded { "superseded" } else { "open" })
+    }
   }
 }
 
@@ -144,12 +156,19 @@ fn read_sheet(firm: Firm, path: Str) -> List<Row> {
   })
 }
 
+// A violation can be searched by `superseded`, but doesn't show it.
+fn as_shown(item: Item) -> Row {
+  var row = copy item.fields
+  if row.has("joint") { _ = row.swap_remove("superseded") }
+  row
+}
+
 // Each row has to be a match that hasn't come yet, and none of those may belong before it. So ties
 // may come in any order.
 fn expect_first_matches(rows: [Row], take matches: List<Item>, order: [SortKey]) {
   for row in rows {
-    expect matches.map(item => copy item.fields).has(row)
-    shown = matches.remove(matches.find_where(item => item.fields == row) else 0)
+    expect matches.map(as_shown).has(row)
+    shown = matches.remove(matches.find_where(item => as_shown(item) == row) else 0)
     expect not matches.any(later => comes_before(later, shown, order))
   }
 }
@@ -194,7 +213,7 @@ fn Registry.try_searches(self, edit rng: Rng, name: Str) {
   of_poses = draw_search(edit rng, @poses)
   of_poses.expect_pages(@firm, "poses?{of_poses.query()}", by_default: "recorded_at")
 
-  search = draw_search(edit rng, @violations)
+  search = draw_search(edit rng, @violations())
   if rng.chance(0.7) {
     search.expect_pages(@firm, "violations?{search.query()}", by_default: "margin")
     search.expect_sheet(@firm, "violations.csv?{search.query()}")

@@ -164,7 +164,9 @@ fn draw_comparison(edit rng: Rng, items: [Item]) -> Filter {
 pub fn draw_order(edit rng: Rng, items: [Item]) -> List<SortKey> {
   var fields = items[0].fields.keys()
   if items.any(item => not item.violations.is_empty()) {
-    fields.append(["violations.joint", "violations.angle", "violations.margin"])
+    fields.append([
+      "violations.joint", "violations.angle", "violations.margin", "violations.status",
+    ])
   }
 
   rng.sample(fields, rng.below(4)).map(field => SortKey { field, is_descending: rng.chance(0.5) })

@@ -15,7 +15,7 @@ import ./arm { Angles, PoseFlaw, Verdict, Violation }
 import ./models
 import ./names { Name }
 import ./refusals { invalid }
-import ./status
+import ./status { Status }
 
 pub fn add_routes(edit router: http.Router<Text>) {
   router.with(http.Options { caller_kinds: ["device"] }, group => {
@@ -200,13 +200,27 @@ pub fn named(colleague: Colleague) -> sql.Rows<Pose> {
     """
 }
 
-data PoseInFull is Json { pose: format.Flat<Pose>, angles: Angles, violations: List<Violation> }
+data ViolationInFull is Json, Row {
+  joint: Text,
+  angle: Int,
+  lower: Int,
+  upper: Int,
+  margin: Int,
+  status: Status,
+}
+
+data PoseInFull is Json {
+  pose: format.Flat<Pose>,
+  angles: Angles,
+  violations: List<ViolationInFull>,
+}
 
 fn show_pose(colleague: Colleague, edit tx: Tx, id: Id<Poses>) -> PoseInFull {
   pose = error.found(tx.find<Pose>(named(colleague), id))
   angles = tx.one<json.AsText<Angles>>("select angles from {colleague.poses()} where id = {id}")
-  violations = tx.all<Violation>(
-    "select * from {colleague.violations()} where pose_id = {id} order by margin desc, joint"
-  )
+  violations = tx.all<ViolationInFull>("""
+    select * from {status.violations(colleague)} found
+    where pose_id = {id} order by margin desc, joint
+    """)
   PoseInFull { pose: format.Flat(pose), angles: row.required(angles).value, violations }
 }

@@ -45,9 +45,9 @@ test "a pose is kept with its angles and each violation" {
     expect pose.text_at("recorded_at").starts_with("2027-02-01T10:00:00")
     expect pose.int_at("angles.wrist") == -31_000 and pose.int_at("margin") == 1_000
     expect pose.json_at("violations.0")
-      == `{"joint":"wrist","angle":-31000,"lower":-30000,"upper":60000,"margin":1000}`
+      == `{"joint":"wrist","angle":-31000,"lower":-30000,"upper":60000,"margin":1000,"status":"open"}`
     expect pose.json_at("violations.1")
-      == `{"joint":"elbow","angle":150500,"lower":0,"upper":150000,"margin":500}`
+      == `{"joint":"elbow","angle":150500,"lower":0,"upper":150000,"margin":500,"status":"open"}`
     expect acme.admin.delete("{acme.path}/models/{model}").status() == 409
   })
 }

@@ -16,6 +16,7 @@ import server/slots
 import server/verbs { Verbs }
 import ./access { Cells, Colleague, Models, Poses }
 import ./poses { Pose }
+import ./status { Status }
 
 pub fn add_routes(edit router: http.Router<Text>) {
   router.with(waits_its_turn, group => {
@@ -114,7 +115,7 @@ fn bare_violation_table(colleague: Colleague) -> db_query.Table {
   from constants
 
   db_query.table(
-    colleague.violations(),
+    status.violations(colleague),
     fields: [
       column("pose_id", :uuid),
       column("joint", :text),
@@ -122,6 +123,8 @@ fn bare_violation_table(colleague: Colleague) -> db_query.Table {
       column("lower", :int),
       column("upper", :int),
       column("margin", :int),
+      column("superseded", :bool),
+      column("status", :text),
     ],
     rule: filters.everything(),
     key: ["pose_id", "joint"],
@@ -145,7 +148,11 @@ pub data Finding is Json, Row, Csv {
   pose_id: Id<Poses>,
   model_id: Id<Models>,
   cell_id: Id<Cells>,
+  status: Status,
 }
+
+// A search can also use its pose's `superseded`, which isn't shown, since the status says as much.
+data SearchedFinding is Row { finding: Finding, superseded: Bool }
 
 fn search_violations(colleague: Colleague, search: Search, paging: Paging) -> Results<Finding> {
   results<Finding>(colleague, violation_query(colleague, search.filter, search.sort), paging)
@@ -163,10 +170,11 @@ pub fn violation_query(colleague: Colleague, filter: Str, sort: Str) -> Query {
 fn finding_table(colleague: Colleague) -> db_query.Table {
   from constants
 
-  findings: sql.Rows<Finding> = """
-    select found.pose_id, pose.model_id, pose.model, pose.cell_id, pose.cell, pose.customer,
-      pose.label, pose.recorded_at, found.joint, found.angle, found.lower, found.upper, found.margin
-    from {colleague.violations()} found join {poses.named(colleague)} pose on pose.id = found.pose_id
+  findings: sql.Rows<SearchedFinding> = """
+    select found.*, model.name as model, cell.name as cell, cell.customer
+    from {status.violations(colleague)} found
+    join {colleague.models()} on model.id = found.model_id
+    join {colleague.cells()} on cell.id = found.cell_id
     """
   db_query.table(
     findings,
@@ -184,6 +192,8 @@ fn finding_table(colleague: Colleague) -> db_query.Table {
       column("lower", :int),
       column("upper", :int),
       column("margin", :int),
+      column("superseded", :bool),
+      column("status", :text),
     ],
     rule: filters.everything(),
     key: ["pose_id", "joint"],

@@ -4,8 +4,15 @@ import ./scenes { Station, Taught, add_station, clean_at, flagged_at, with_serve
 
 with scenarios, Keys, keys.KeyChecks = scenes.database_password()
 
-fn is_superseded(station: Station, pose: Str) -> Bool {
-  station.get("poses/{pose}").json_at("superseded") == "true"
+// Its violations' statuses have to agree.
+fn is_superseded(station: Station, id: Str) -> Bool {
+  pose = station.get("poses/{id}")
+  superseded = pose.json_at("superseded") == "true"
+  for i in 0..pose.int_at("violations.size") {
+    expect pose.text_at("violations.{i}.status") == if superseded { "superseded" } else { "open" }
+  }
+
+  superseded
 }
 
 test "a later teaching supersedes a pose, whichever arrives first" {
@@ -21,6 +28,8 @@ test "a later teaching supersedes a pose, whichever arrives first" {
     expect pose.json_at("flagged") == "true" and pose.int_at("margin") == 2_500
     current = weld.find("poses", "superseded = false")
     expect current.int_at("total") == 1 and current.text_at("items.0.id") == fix
+    expect weld.find("violations", `status = "open"`).int_at("total") == 0
+    expect weld.find("violations", "").int_at("total") == 1
   })
 }
 

@@ -124,7 +124,8 @@ def check_poses(firm, rng, model, reach, count):
         worst_first = sorted(expected, key=lambda violation: (-violation["margin"], violation["joint"]))
         assert verdict["margin"] == (worst_first[0]["margin"] if expected else 0), (angles, verdict)
         stored = firm.get(f"/poses/{verdict['id']}")
-        assert (stored["angles"], stored["violations"]) == (angles, worst_first), (angles, stored)
+        still_open = [{**violation, "status": "open"} for violation in worst_first]
+        assert (stored["angles"], stored["violations"]) == (angles, still_open), (angles, stored)
         assert (stored["flagged"], stored["margin"]) == (verdict["flagged"], verdict["margin"]), (verdict, stored)
         margins += [violation["margin"] for violation in expected]
     return margins
