@@ -11,6 +11,7 @@ import server/db { Tx }
 import server/http { SignedIn, Staff }
 import server/members_sql
 import server/owned
+import server/row
 import server/row_ids { Id }
 import server/tables { Admits, OfTenant }
 import server/verbs
@@ -29,7 +30,7 @@ pub data InIntegrator { integrator: Text }
 
 // Someone in any role at the integrator that the path names. Everyone else gets 404. In a change
 // this also locks the integrator, so its people's writes take turns.
-pub check Colleague { integrator: owned.Tenant }
+pub check Colleague { account_id: Text, integrator: owned.Tenant }
 
 pub Colleague is verbs.Caller<Text> {
   checks = ["colleague"]
@@ -40,6 +41,12 @@ pub Colleague is verbs.Caller<Text> {
 }
 
 pub fn Colleague.integrator_id(self) -> Str { @integrator.id }
+
+pub fn Colleague.name(self, edit tx: Tx) -> Text {
+  row.required(
+    tx.one<Text>("select name from {members_sql.member_names()} where id = {@account_id}")
+  )
+}
 
 // An engineer or an admin.
 pub check Engineer { colleague: Colleague }
@@ -82,7 +89,7 @@ fn admit_as(roles: [Role], by: SignedIn<Text>, given: InIntegrator, edit tx: Tx)
 
   (integrator, membership) = find_seat(edit tx, by, given.integrator)
   if not roles.has(membership.role) { fail error.forbidden() }
-  Colleague { integrator }
+  Colleague { account_id: by.id, integrator }
 }
 
 // A claim can't name what the library's generic function returns, so it names this one.
@@ -254,6 +261,23 @@ pub fn Colleague.violations(self) -> sql.Rows<Violations> { Violations.readable(
 pub fn Controller.poses(self) -> sql.Writable<Poses> { Poses.writable(@integrator) }
 
 pub fn Controller.violations(self) -> sql.Writable<Violations> { Violations.writable(@integrator) }
+
+// ## Decisions
+
+pub type Decisions {}
+
+Decisions is tables.OfTenant {
+  name = "decision"
+  tenant_column = "integrator"
+}
+
+pub Decisions is row_ids.Table {
+  Key = Uuid
+  fn column() -> row_ids.Column { Decisions.whole().ids_in("id") }
+}
+
+pub fn Colleague.decisions(self) -> sql.Rows<Decisions> { Decisions.readable(@integrator) }
+pub fn Colleague.new_decisions(self) -> sql.Writable<Decisions> { Decisions.writable(@integrator) }
 
 // ## Saved searches
 

@@ -24,7 +24,7 @@ fn set_up_integrator(name: Str) -> Customer {
   Customer {
     people: [firm.admin, engineer, quality, weld.client],
     refused: [
-      (quality, "POST PUT DELETE {at}/* except {at}/searches/*"),
+      (quality, "POST PUT DELETE {at}/* except {at}/searches/* {at}/poses/:id/decisions"),
       (quality, "{at}/people/*"),
       (quality, "{at}/cells/:id/keys/*"),
       (engineer, "{at}/people/*"),

@@ -189,5 +189,29 @@ pub Migrations is db.Schema {
         on pose (cell_id, model_id, integrator, label, recorded_at) where label is not null
         """,
     ),
+    // A decision covers its joint in every pose that has its `point` and `angles_hash`, which
+    // status.stet works out. `number` counts the decisions that share those two.
+    db.step(
+      "create_decision",
+      """
+        create table decision (
+          integrator text not null,
+          id uuid primary key default gen_random_uuid(),
+          pose_id uuid not null,
+          joint text not null,
+          point text not null,
+          angles_hash bytea not null,
+          number bigint not null,
+          action text not null check (action in ('waive', 'reopen')),
+          reason text not null,
+          made_by text not null,
+          made_at timestamptz not null,
+          unique (integrator, point, angles_hash, joint, number),
+          foreign key (integrator, pose_id, joint) references violation)
+        with (autovacuum_analyze_scale_factor = 0, autovacuum_analyze_threshold = 1000)
+        """,
+    ),
+    db_rules.on_update("decision_is_final", "decision", "false"),
+    db_rules.on_delete("decision_is_kept", "decision", "false"),
   ]
 }

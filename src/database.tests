@@ -100,6 +100,20 @@ test "a stored pose keeps its model, its angles and each of its violations" {
   })
 }
 
+test "a decision can't be changed or deleted" {
+  with_old_rows(() => {
+    expect outcome_of("""
+      insert into decision
+        (integrator, pose_id, joint, point, angles_hash, number, action, reason, made_by, made_at)
+      select integrator, pose_id, joint, 'P1', '', 1, 'waive', 'Cable rerouted', 'ann', now()
+      from violation
+      """)
+      == "saved"
+    expect breaks("decision_is_final", "update decision set reason = 'Another'")
+    expect breaks("decision_is_kept", "delete from decision")
+  })
+}
+
 // If Postgres's statistics say that an integrator has no rows, it joins them by trying every pair.
 // So they can't wait for some share of a table to be new, unless only people add its rows.
 test "a table's statistics are due after a thousand new rows, however large it is" {

@@ -97,6 +97,8 @@ fn Registry.work_out_statuses(edit self) {
     for edit violation in pose.violations {
       violation["superseded"] = :flag(is_superseded)
       violation["status"] = :text(if is_superseded { "superseded" } else { "open" })
+      violation["waived_by"] = :null
+      violation["waiver_reason"] = :null
     }
   }
 }
@@ -135,6 +137,10 @@ fn read_pages(firm: Firm, path: Str, limit: Int, total: Int) -> List<Row> {
     doc = json.parse(page.body)
     for item in doc.at("items").items() {
       var row: Row = Map.of_pairs([("label", :null)])
+      if item.at("joint").has_value() {
+        for name in ["waived_by", "waiver_reason"] { row[name] = :null }
+      }
+
       for member in item.entries() {
         row[member.name] = value_of(member.name, member.value.as_text() else member.value.json())
       }

@@ -17,6 +17,7 @@ import ./access
 import ./accounts
 import ./cells
 import ./database
+import ./decisions
 import ./integrators
 import ./models
 import ./poses
@@ -24,12 +25,15 @@ import ./review_sheet
 import ./saved_searches
 import ./search
 
-// A request only reads poses and violations as the colleague whom that same request admitted.
+// A request only reads poses, violations and decisions as the colleague whom that same request
+// admitted.
 claim before access.Colleague.poses(colleague) inside http.run_route { was_admitted(colleague) }
 
 claim before access.Colleague.violations(colleague) inside http.run_route {
   was_admitted(colleague)
 }
+
+claim before access.Colleague.decisions(colleague) inside http.run_route { was_admitted(colleague) }
 
 spec fn was_admitted(colleague: access.Colleague) -> Bool {
   any access.admit_as(_, _, _, _) returned admitted { identical(admitted, colleague) }
@@ -47,6 +51,7 @@ claim never uses db_query.Query.count
 claim never uses tables.OfTenant.readable except [
   access.Colleague.poses,
   access.Colleague.violations,
+  access.Colleague.decisions,
   access.Colleague.models,
   access.Colleague.cells,
   access.Colleague.searches,
@@ -57,6 +62,7 @@ claim never uses tables.OfTenant.readable except [
 claim never uses tables.OfTenant.writable except [
   access.Controller.poses,
   access.Controller.violations,
+  access.Colleague.new_decisions,
   access.Engineer.models,
   access.Engineer.cells,
   access.Colleague.searches,
@@ -75,6 +81,7 @@ claim never uses tables.OfTenant.whole except [
   access.Models.column,
   access.Cells.column,
   access.Poses.column,
+  access.Decisions.column,
   access.Searches.column,
 ]
 
@@ -84,12 +91,17 @@ claim never uses access.Controller.poses except [poses.store]
 claim never uses access.Controller.violations except [poses.store]
 claim never uses poses.store except [poses.submit]
 
+// The same goes for decisions, which are only written once their violation's status allows them.
+claim never uses access.Colleague.new_decisions except [decisions.store]
+claim never uses decisions.store except [decisions.decide]
+
 fn add_routes(edit router: http.Router<Text>) {
   accounts.add_routes(edit router)
   integrators.add_routes(edit router)
   models.add_routes(edit router)
   cells.add_routes(edit router)
   poses.add_routes(edit router)
+  decisions.add_routes(edit router)
   search.add_routes(edit router)
   saved_searches.add_routes(edit router)
   review_sheet.add_routes(edit router)

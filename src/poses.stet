@@ -207,6 +207,8 @@ data ViolationInFull is Json, Row {
   upper: Int,
   margin: Int,
   status: Status,
+  waived_by: Text?,
+  waiver_reason: Text?,
 }
 
 data PoseInFull is Json {

@@ -185,3 +185,11 @@ pub fn Station.get(self, path: Str) -> Reply { @firm.admin.get("{@firm.path}/{pa
 pub fn Station.find(self, what: Str, filter: Str) -> Reply {
   @get("{what}?filter={filter.percent_encode()}")
 }
+
+pub fn decision_json(action: Str, reason: Str = "Cable rerouted", joint: Str = "wrist") -> Text {
+  json.object().put("joint", joint).put("action", action).put("reason", reason).finish()
+}
+
+pub fn Station.decide(self, person: TestClient, pose: Str, body: Str) -> Reply {
+  person.post("{@firm.path}/poses/{pose}/decisions", body)
+}

@@ -125,6 +125,8 @@ fn bare_violation_table(colleague: Colleague) -> db_query.Table {
       column("margin", :int),
       column("superseded", :bool),
       column("status", :text),
+      column("waived_by", :text),
+      column("waiver_reason", :text),
     ],
     rule: filters.everything(),
     key: ["pose_id", "joint"],
@@ -149,6 +151,8 @@ pub data Finding is Json, Row, Csv {
   model_id: Id<Models>,
   cell_id: Id<Cells>,
   status: Status,
+  waived_by: Text?,
+  waiver_reason: Text?,
 }
 
 // A search can also use its pose's `superseded`, which isn't shown, since the status says as much.
@@ -194,6 +198,8 @@ fn finding_table(colleague: Colleague) -> db_query.Table {
       column("margin", :int),
       column("superseded", :bool),
       column("status", :text),
+      column("waived_by", :text),
+      column("waiver_reason", :text),
     ],
     rule: filters.everything(),
     key: ["pose_id", "joint"],

@@ -15,7 +15,12 @@ pub data Teaching is Row {
   flagged: Bool,
   margin: Int,
   superseded: Bool,
+  subject: Subject,
 }
+
+// A decision covers all the poses that have the same subject. Decisions are stored with it, so the
+// way that it's worked out can't change.
+pub data Subject is Row { point: Text, angles_hash: [u8; 32] }
 
 // The integrator's poses. One is superseded if its point's next teaching isn't in the future.
 //
@@ -31,12 +36,14 @@ pub fn teachings(colleague: Colleague) -> sql.Rows<Teaching> {
         where later.cell_id = pose.cell_id and later.model_id = pose.model_id
           and later.label is not null
           and (later.label, later.recorded_at) > (pose.label, pose.recorded_at)
-        order by later.label, later.recorded_at limit 1) is true as superseded
+        order by later.label, later.recorded_at limit 1) is true as superseded,
+      (select coalesce(pose.cell_id || '/' || pose.model_id || '/' || pose.label, pose.id::text)) as point,
+      (select sha256(convert_to(pose.angles::text, 'UTF8'))) as angles_hash
     from {colleague.poses()}
     """
 }
 
-pub type Status = open | superseded
+pub type Status = open | waived | superseded
 pub Status is Json
 pub Status is Row
 
@@ -49,14 +56,33 @@ pub data TrackedViolation is Row {
   superseded: Bool,
   violation: Violation,
   status: Status,
+  waived_by: Text?,
+  waiver_reason: Text?,
 }
 
 // The integrator's violations, each with its status and some of its pose's columns.
+//
+// These are subqueries and not joins, so Postgres only runs them for the rows that a search tests
+// or shows. The `exists` saves hashing a pose's angles if its point has no decisions, as most
+// haven't.
 pub fn violations(colleague: Colleague) -> sql.Rows<TrackedViolation> {
   """
-    select found.pose_id, pose.model_id, pose.cell_id, pose.label, pose.recorded_at, pose.superseded,
-      found.joint, found.angle, found.lower, found.upper, found.margin,
-      case when pose.superseded then 'superseded' else 'open' end as status
-    from {colleague.violations()} found join {teachings(colleague)} pose on pose.id = found.pose_id
+    select pose_id, model_id, cell_id, label, recorded_at, superseded,
+      joint, angle, lower, upper, margin,
+      case when superseded then 'superseded' when waiver is not null then 'waived' else 'open' end
+        as status,
+      case when not superseded then waiver[1] end as waived_by,
+      case when not superseded then waiver[2] end as waiver_reason
+    from (
+      select found.pose_id, pose.model_id, pose.cell_id, pose.label, pose.recorded_at, pose.superseded,
+        found.joint, found.angle, found.lower, found.upper, found.margin,
+        case when exists (select 1 from {colleague.decisions()} where decision.point = pose.point) then (
+          select case when decision.action = 'waive' then array[decision.made_by, decision.reason] end
+          from {colleague.decisions()}
+          where decision.point = pose.point and decision.angles_hash = pose.angles_hash
+            and decision.joint = found.joint
+          order by decision.number desc limit 1) end as waiver
+      from {colleague.violations()} found join {teachings(colleague)} pose on pose.id = found.pose_id
+    ) decided
     """
 }

@@ -1,0 +1,89 @@
+// People waive a violation that they accept, or reopen one. A decision is kept as it was made.
+import error
+import json { Json }
+import sql { Row }
+import server/db { Tx }
+import server/http { Created }
+import server/row
+import server/row_ids { Id }
+import server/verbs { Verbs }
+import ./access { Colleague, Decisions, Poses }
+import ./names { Name, Reason }
+import ./refusals { invalid }
+import ./status { Status, Subject }
+
+pub fn add_routes(edit router: http.Router<Text>) {
+  router.change("POST /integrators/:integrator/poses/:id/decisions", decide)
+}
+
+type Action = waive | reopen
+Action is Json
+Action is Row
+
+data NewDecision is Json { joint: Name, action: Action, reason: Reason }
+
+data Decision is Json {
+  id: Id<Decisions>,
+  pose_id: Id<Poses>,
+  joint: Text,
+  action: Action,
+  reason: Text,
+  by: Text,
+  at: Moment,
+}
+
+Decision is Row {
+  by as "made_by"
+  at as "made_at"
+}
+
+// The integrator is locked, so no other decision comes between reading the status and storing this.
+fn decide(colleague: Colleague, edit tx: Tx, id: Id<Poses>, new: NewDecision) -> Created<Decision> {
+  subject = subject_of(colleague, edit tx, id)
+  current = status_of(colleague, edit tx, id, new.joint)
+  match (new.action, current) {
+    (:waive, :open) | (:reopen, :waived) => Created(store(colleague, edit tx, id, subject, new))
+    (:waive, _) => fail error.conflict("only an open violation can be waived", code: "not_open")
+    (:reopen, _) =>
+      fail error.conflict("only a waived violation can be reopened", code: "not_waived")
+  }
+}
+
+// Fails with 404 if the integrator has no such pose.
+fn subject_of(colleague: Colleague, edit tx: Tx, id: Id<Poses>) -> Subject {
+  error.found(
+    tx.one<Subject>(
+      "select point, angles_hash from {status.teachings(colleague)} pose where id = {id}"
+    )
+  )
+}
+
+fn status_of(colleague: Colleague, edit tx: Tx, id: Id<Poses>, joint: Str) -> Status {
+  tx.one<Status>(
+    "select status from {status.violations(colleague)} found where pose_id = {id} and joint = {joint}"
+  ) else fail invalid("joint", "has no violation in this pose")
+}
+
+// `now()` would be from before the wait for the lock, so a newer decision could have an older time.
+fn store(
+  colleague: Colleague,
+  edit tx: Tx,
+  id: Id<Poses>,
+  subject: Subject,
+  new: NewDecision,
+) -> Decision {
+  maker = colleague.name(edit tx)
+  row.required(tx.execute_one<Decision>("""
+    insert into {colleague.new_decisions()}
+      (pose_id, joint, point, angles_hash, number, action, reason, made_by, made_at)
+    values (
+      {id}, {new.joint}, {subject.point}, {subject.angles_hash},
+      (select coalesce(max(earlier.number), 0) + 1 from {covering(colleague, subject)} earlier),
+      {new.action}, {new.reason}, {maker}, clock_timestamp())
+    returning *
+    """))
+}
+
+fn covering(colleague: Colleague, subject: Subject) -> sql.Rows<Decisions> {
+  colleague.decisions().where("point = {subject.point} and angles_hash = {subject.angles_hash}")
+}
