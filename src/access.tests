@@ -12,7 +12,9 @@ fn set_up_integrator(name: Str) -> Customer {
   glue = firm.add_controller("{name} customer", "{name} glue")
   details = `"label":"` + name + `","recorded_at":"2027-02-01T10:00:00Z"`
   for cell in [weld, glue] {
-    _ = cell.client.post("/poses", with_field(pose_json(model, 0, 130_000), details))
+    pose = cell.client.post("/poses", with_field(pose_json(model, -1, 130_000), details))
+    waiver = scenes.decision_json("waive", "{name} reason", "elbow")
+    _ = firm.admin.post("{firm.path}/poses/{pose.text_at("id")}/decisions", waiver)
   }
 
   engineer = firm.hire("{name}-engineer", "engineer").client

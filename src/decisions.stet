@@ -2,8 +2,9 @@
 import error
 import json { Json }
 import sql { Row }
-import server/db { Tx }
+import server/db { Page, Tx }
 import server/http { Created }
+import server/owned
 import server/row
 import server/row_ids { Id }
 import server/verbs { Verbs }
@@ -14,6 +15,7 @@ import ./status { Status, Subject }
 
 pub fn add_routes(edit router: http.Router<Text>) {
   router.change("POST /integrators/:integrator/poses/:id/decisions", decide)
+  router.query("GET /integrators/:integrator/poses/:id/decisions", list)
 }
 
 type Action = waive | reopen
@@ -82,6 +84,21 @@ fn store(
       {new.action}, {new.reason}, {maker}, clock_timestamp())
     returning *
     """))
+}
+
+data Numbered is Row { decision: Decision, number: Int }
+
+// Poses of one subject have the same violations, so each of its decisions covers one of this
+// pose's.
+fn list(
+  colleague: Colleague,
+  edit tx: Tx,
+  id: Id<Poses>,
+  paging: owned.Wanted<100>,
+) -> Page<Decision> {
+  subject = subject_of(colleague, edit tx, id)
+  page = tx.page<Numbered>(covering(colleague, subject), "number desc", paging.page())
+  Page { items: page.items.map(item => copy item.decision), next: page.next }
 }
 
 fn covering(colleague: Colleague, subject: Subject) -> sql.Rows<Decisions> {

@@ -14,6 +14,12 @@ fn standing(station: Station, pose: Str) -> Text {
     .join(", ")
 }
 
+// One field of each decision on the first page of the pose's list.
+fn listed(station: Station, pose: Str, field: Str) -> List<Text> {
+  page = station.get("poses/{pose}/decisions")
+  List.filled_by(page.int_at("items.size"), i => page.text_at("items.{i}.{field}"))
+}
+
 fn stored_decisions() -> Int { test_db.rows("select id from decision").size }
 
 test "a waiver covers its point at exactly those angles, now or later" {
@@ -31,9 +37,13 @@ test "a waiver covers its point at exactly those angles, now or later" {
     b = weld.teach(flagged_at("10:00"))
     expect standing(weld, a) == "superseded" and not weld.get("poses/{a}").contains("waive")
     expect standing(weld, b) == "waived, ann, Cable rerouted"
+    for pose in [a, b] {
+      expect weld.get("poses/{pose}/decisions").json_at("items") == "[{made.body}]"
+    }
 
     c = weld.teach(Taught { ..flagged_at("11:00"), elbow: 45_001 })
     expect standing(weld, c) == "open" and weld.get("poses/{c}").int_at("margin") == 2_501
+    expect listed(weld, c, "id") == []
     expect standing(weld, weld.teach(flagged_at("12:00"))) == "waived, ann, Cable rerouted"
   })
 }
@@ -74,12 +84,13 @@ test "the newest decision counts, even after its maker leaves" {
     expect weld.decide(ann.client, a, decision_json("waive")).status() == 201
     expect weld.decide(bob.client, a, decision_json("waive")).text_at("code") == "not_open"
     expect weld.decide(bob.client, a, decision_json("reopen", "It chafes")).status() == 201
-    expect standing(weld, a) == "open"
+    expect standing(weld, a) == "open" and listed(weld, a, "by") == ["bob", "ann"]
     expect weld.decide(bob.client, a, decision_json("reopen")).status() == 409
 
     expect weld.decide(bob.client, a, decision_json("waive", "Sleeved")).status() == 201
     expect weld.firm.admin.delete("{weld.firm.path}/people/{bob.id}").status() == 204
-    expect standing(weld, a) == "waived, bob, Sleeved" and stored_decisions() == 3
+    expect standing(weld, a) == "waived, bob, Sleeved"
+    expect listed(weld, a, "by") == ["bob", "bob", "ann"]
   })
 }
 
@@ -104,10 +115,12 @@ test "a decision that's refused stores nothing" {
     waive = decision_json("waive", "é".repeat(500))
     expect bolt.decide(bolt.firm.admin, a, waive).status() == 404
     expect weld.decide(weld.controller.client, a, waive).status() == 401
+    expect bolt.get("poses/{a}/decisions").status() == 404
+    expect weld.controller.client.get("{weld.firm.path}/poses/{a}/decisions").status() == 401
     fix = weld.teach(clean_at("10:00"))
     expect weld.decide(admin, fix, waive).status() == 400
     expect weld.decide(admin, a, waive).status() == 409
-    expect stored_decisions() == 0
+    expect listed(weld, a, "id") == [] and stored_decisions() == 0
 
     // Once it's superseded, a waived violation can't be reopened either.
     b = weld.teach(flagged_at("11:00"))
@@ -124,7 +137,8 @@ test "of ten people who waive a violation at once, one succeeds" {
     people = List.filled_by(10, i => weld.firm.hire("person-{i}", "quality").client)
     a = weld.teach(flagged_at("09:00"))
     statuses = tasks.map_index(10, i => weld.decide(people[i], a, decision_json("waive")).status())
-    expect statuses.sorted() == [201] + List.filled(9, 409) and stored_decisions() == 1
+    expect statuses.sorted() == [201] + List.filled(9, 409)
+    expect listed(weld, a, "action") == ["waive"] and stored_decisions() == 1
   })
 }
 
@@ -154,5 +168,31 @@ test "a retried waiver is stored once, and doesn't undo a later decision" {
     expect weld.decide(admin, a, decision_json("reopen")).status() == 201
     expect weld.decide(retrier, a, decision_json("waive")).body == first.body
     expect standing(weld, a) == "open" and stored_decisions() == 2
+  })
+}
+
+test "a pose's decisions come in pages, the newest first" {
+  with_server(() => {
+    weld = add_station("acme")
+    pose = weld.teach(Taught { elbow: -10, wrist: 120_005 })
+    for i, (action, joint) in [
+      ("waive", "wrist"),
+      ("waive", "elbow"),
+      ("reopen", "wrist"),
+      ("waive", "wrist"),
+      ("reopen", "elbow"),
+    ] {
+      expect weld.decide(weld.firm.admin, pose, decision_json(action, "{i}", joint)).status() == 201
+    }
+
+    var after = ""
+    for reasons in ["43", "21", "0"] {
+      page = weld.get("poses/{pose}/decisions?limit=2&after={after}")
+      expect List
+          .filled_by(page.int_at("items.size"), i => page.text_at("items.{i}.reason"))
+          .join("")
+        == reasons
+      if reasons == "0" { expect not page.contains(`"next"`) } else { after = page.text_at("next") }
+    }
   })
 }

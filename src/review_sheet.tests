@@ -1,6 +1,9 @@
 import keys
 import server/scenarios { Reply }
-import ./scenes { add_firm, firm_with_poses, search_json, with_server }
+import ./scenes {
+  Taught, add_firm, add_station, clean_at, decision_json, firm_with_poses, margins, search_json,
+  with_server,
+}
 
 with scenarios, Keys, keys.KeyChecks = scenes.database_password()
 
@@ -34,5 +37,28 @@ test "a name can't run as a formula, and a negative angle stays a number" {
     rows = rows_of(acme.admin.get("{acme.path}/violations.csv"))
     expect rows[0][..9].join(" ") == "margin joint angle lower upper model customer cell label"
     expect rows[1][..9].join("|") == `40|wrist|-30040|-30000|60000|arm|Volt,"V"|'=1+1|`
+  })
+}
+
+test "a sheet ends with each violation's status, and can have just the open ones" {
+  with_server(() => {
+    weld = add_station("acme")
+    poses = [("P1", 95_000), ("P2", 93_000), ("P3", 91_000)].map(
+      ((label, wrist)) => weld.teach(Taught { label, wrist })
+    )
+    _ = weld.teach(Taught { ..clean_at("10:00"), label: "P1" })
+    ann = weld.firm.hire("ann", "quality").client
+    expect weld.decide(ann, poses[1], decision_json("waive", "=ok")).status() == 201
+    expect rows_of(weld.get("violations.csv")).map(cells => "{cells[0]} {cells[13..].join(",")}")
+      == [
+        "margin status,waived_by,waiver_reason",
+        "5000 superseded,,",
+        "3000 waived,ann,'=ok",
+        "1000 open,,",
+      ]
+
+    saved = ann.post("{weld.firm.path}/searches", search_json("open", `status = "open"`))
+    expect first_column(weld.get("searches/{saved.text_at("id")}/violations.csv")) == "margin 1000"
+    expect margins(weld.find("poses", `violations.any(status = "open")`)) == [1_000]
   })
 }
