@@ -7,7 +7,8 @@ import random { Rng }
 import time
 import server/scenarios { Reply }
 import ./plain_search { Filter, Item, Row, SortKey, Value, comes_before, pick, written_order }
-import ./scenes { Firm, add_firm, pose_json, search_json, with_field, with_server }
+import ./plain_status { Decision, History, Teaching }
+import ./scenes { Firm, add_firm, decision_json, pose_json, search_json, with_field, with_server }
 
 with scenarios, Keys, keys.KeyChecks = scenes.database_password()
 
@@ -27,7 +28,7 @@ const times = [
 ]
 
 // What an integrator's controllers sent and were told.
-data Registry { firm: Firm, poses: List<Item> = [] }
+data Registry { firm: Firm, poses: List<Item> = [], history: History = History {} }
 
 const details_of_pose = ["model", "model_id", "customer", "cell", "cell_id", "label", "recorded_at"]
 
@@ -44,11 +45,19 @@ fn draw_registry(edit rng: Rng, name: Str, size: Int) -> Registry {
   models = ["arm", "Arm 2"].map(model => (model, firm.add_model(model)))
   controllers =
     cells.map(((customer, cell)) => (customer, cell, firm.add_controller(customer, cell)))
+  points = List.filled_by(
+    size,
+    _ => (
+      pick(edit rng, models),
+      pick(edit rng, controllers),
+      if rng.chance(0.3) { none } else { rng.choice(labels) },
+    ),
+  )
   var registry = Registry { firm }
-  for i in 0..size {
-    ((model, model_id), (customer, cell, controller)) =
-      (pick(edit rng, models), pick(edit rng, controllers))
-    (label, at) = (if rng.chance(0.3) { none } else { rng.choice(labels) }, pick(edit rng, times))
+
+  // A third of the points are taught twice.
+  for i, ((model, model_id), (customer, cell, controller), label) in points + points[..size / 3] {
+    at = pick(edit rng, times)
     elbow = pick(edit rng, [-100, -9, 0, 45_000, 90_000, 150_009])
     wrist = if i == 0 { 130_000 } else { pick(edit rng, [-120_010, -30_009, 0, 0, 60_100]) }
     var body = with_field(pose_json(model_id, elbow, wrist), `"recorded_at":` + json.quote(at))
@@ -63,9 +72,19 @@ fn draw_registry(edit rng: Rng, name: Str, size: Int) -> Registry {
       ("label", if label is some(text) { :text(text) } else { :null }),
       ("recorded_at", :time(moment(at))),
     ])
-    registry.add(details, controller.client.post("/poses", body))
+    receipt = controller.client.post("/poses", body)
+    registry.add(details, receipt)
+    registry.history.poses.push(Teaching {
+      id: receipt.text_at("id"),
+      cell_id: controller.cell_id,
+      model_id,
+      label,
+      at: moment(at),
+      angles: (elbow, wrist),
+    })
   }
 
+  registry.draw_waivers(edit rng, name)
   registry.work_out_statuses()
   registry
 }
@@ -89,29 +108,49 @@ fn Registry.add(edit self, details: Row, receipt: Reply) {
   @poses.push(pose)
 }
 
-fn Registry.work_out_statuses(edit self) {
-  teachings = @poses.map(pose => copy pose.fields)
-  for edit pose in @poses {
-    is_superseded = teachings.any(other => supersedes(other, pose.fields))
-    pose.fields["superseded"] = :flag(is_superseded)
-    for edit violation in pose.violations {
-      violation["superseded"] = :flag(is_superseded)
-      violation["status"] = :text(if is_superseded { "superseded" } else { "open" })
-      violation["waived_by"] = :null
-      violation["waiver_reason"] = :null
+// Two people waive about half of what's open.
+fn Registry.draw_waivers(edit self, edit rng: Rng, name: Str) {
+  people = [@firm.admin, @firm.hire("{name}-Quality", "quality").client]
+  for i, item in @poses {
+    pose = copy @history.poses[i]
+    for joint in item.violations.map(joint_of) {
+      if not @history.allows("waive", pose, joint) or rng.chance(0.5) { continue }
+      (person, reason) = (pick(edit rng, people), pick(edit rng, labels))
+      path = "{@firm.path}/poses/{pose.id}/decisions"
+      id = person.post(path, decision_json("waive", reason, joint)).text_at("id")
+      @history.decisions.push(Decision {
+        id,
+        pose: copy pose,
+        joint,
+        action: "waive",
+        by: person.name,
+        reason,
+      })
     }
   }
 }
 
-fn supersedes(later: Row, pose: Row) -> Bool {
-  (:time(later_at), :time(at)) =
-    (later["recorded_at"], pose["recorded_at"]) else panic("it's a time")
-  is_same_point(later, pose) and at < later_at <= Clock.now()
+fn Registry.work_out_statuses(edit self) {
+  for i, pose in @history.poses {
+    superseded = Value.flag(@history.is_superseded(pose))
+    @poses[i].fields["superseded"] = superseded
+    for edit violation in @poses[i].violations {
+      standing = @history.standing(pose, joint_of(violation))
+      violation["superseded"] = superseded
+      violation["status"] = :text(standing.status)
+      violation["waived_by"] = text_or_null(standing.waived_by)
+      violation["waiver_reason"] = text_or_null(standing.waiver_reason)
+    }
+  }
 }
 
-fn is_same_point(a: Row, b: Row) -> Bool {
-  if a["label"] is :null { return a["id"] == b["id"] }
-  ["cell_id", "model_id", "label"].all(name => a[name] == b[name])
+fn joint_of(violation: Row) -> Text {
+  :text(joint) = violation["joint"] else panic("a joint is a text")
+  joint
+}
+
+fn text_or_null(text: Text?) -> Value {
+  if text is some(words) { :text(words) } else { :null }
 }
 
 fn moment(text: Str) -> Moment { time.parse(text) else panic("it's RFC 3339") }

@@ -76,10 +76,12 @@ pub fn Filter.matches(self, item: Item) -> Bool {
 
 pub data SortKey { field: Text, is_descending: Bool }
 
-// By a field of its violations, a pose goes where the first of them would.
+// By a field of its violations, a pose goes where the first of those that have it would.
 fn SortKey.rank_of(self, item: Item) -> Rank {
   field = @field.strip_prefix("violations.") else return item.fields[@field].rank()
-  ranks = item.violations.map(violation => violation[field].rank()).sorted()
+  values =
+    item.violations.map(violation => copy violation[field]).filter(value => value is not :null)
+  ranks = values.map(value => value.rank()).sorted()
   rank = if @is_descending { ranks.last() } else { ranks.first() }
   rank else Value.null.rank()
 }
@@ -166,6 +168,7 @@ pub fn draw_order(edit rng: Rng, items: [Item]) -> List<SortKey> {
   if items.any(item => not item.violations.is_empty()) {
     fields.append([
       "violations.joint", "violations.angle", "violations.margin", "violations.status",
+      "violations.waived_by",
     ])
   }
 
