@@ -4,8 +4,8 @@ import keys
 import tasks
 import server/scenarios { Reply }
 import ./scenes {
-  CellController, Firm, User, margins, add_firm, firm_with_poses, key_json, model_json, pose_json,
-  search_json, with_field, with_server,
+  CellController, Firm, Station, Taught, User, decision_json, flagged_at, margins, add_firm,
+  firm_with_poses, key_json, model_json, pose_json, search_json, with_field, with_server,
 }
 
 with scenarios, Keys, keys.KeyChecks = scenes.database_password()
@@ -25,12 +25,26 @@ fn ids_of_nothing() -> Ids {
   }
 }
 
-// Adds an integrator with the usual names and and one pose that's like no other.
+// Adds an integrator with the usual names, and one pose that's like no other. It also teaches the
+// prober's point at a later time, and waives both.
 fn add_rival() -> Ids {
   bolt = firm_with_poses("bolt")
   (model, pack) = (bolt.add_model("secret"), bolt.add_controller("Ohm", "pack"))
   pose = pack.client.post("/poses", with_field(pose_json(model, -777, 0), `"label":"secret"`))
   search = bolt.admin.post("{bolt.path}/searches", search_json("secret", "margin = 777"))
+  weld = Station {
+    firm: bolt,
+    controller: bolt.add_controller("Volt", "spare"),
+    model: bolt.add_model("spare"),
+  }
+
+  for id in [
+    pose.text_at("id"),
+    weld.teach(Taught { ..flagged_at("10:00"), elbow: -1, wrist: 0 }),
+  ] {
+    expect weld.decide(bolt.admin, id, decision_json("waive", "secret", "elbow")).status() == 201
+  }
+
   Ids {
     path: bolt.path,
     model,
@@ -41,18 +55,21 @@ fn add_rival() -> Ids {
   }
 }
 
-// An integrator that looks for signs of others. `search` is one of its saved searches.
-data Prober { firm: Firm, controller: CellController, model: Text, search: Text }
+// An integrator that looks for signs of others. `search` is one of its saved searches, and `pose`
+// has been waived, reopened and waived again.
+data Prober { firm: Firm, controller: CellController, model: Text, search: Text, pose: Text }
 
 fn add_prober() -> Prober {
   firm = firm_with_poses("acme")
   search = firm.admin.post("{firm.path}/searches", search_json("all", "true")).text_at("id")
-  Prober {
-    controller: firm.add_controller("Volt", "spare"),
-    model: firm.add_model("spare"),
-    search,
-    firm,
+  (controller, model) = (firm.add_controller("Volt", "spare"), firm.add_model("spare"))
+  spare = Station { firm, controller, model }
+  pose = spare.teach(Taught { elbow: -1, wrist: 0 })
+  for action in ["waive", "reopen", "waive"] {
+    expect spare.decide(firm.admin, pose, decision_json(action, joint: "elbow")).status() == 201
   }
+
+  Prober { firm, controller, model, search, pose }
 }
 
 // Leaves out only the date.
@@ -71,8 +88,15 @@ fn Prober.search_for(self, ids: Ids) -> List<Text> {
     "not margin = 30",
     "recorded_at > 2027-03-01T09:02:00Z",
     "model_id = '{ids.model}' or cell_id = '{ids.cell}'",
+    "not superseded",
   ]
-  of_violations: List<Text> = [`joint = "elbow"`, "angle = -777", "pose_id = '{ids.pose}'"]
+  of_violations: List<Text> = [
+    `joint = "elbow"`,
+    "angle = -777",
+    "pose_id = '{ids.pose}'",
+    `status = "waived"`,
+    `waived_by = "bolt-admin" or waiver_reason = "secret"`,
+  ]
   of_poses: List<Text> = [
     "id = '{ids.pose}'",
     "not flagged",
@@ -80,6 +104,7 @@ fn Prober.search_for(self, ids: Ids) -> List<Text> {
     "not violations.any()",
     `violations.joint = "elbow"`,
     "violations.any(margin = 777)",
+    `violations.any(status = "open")`,
     "violations.any(margin > ^margin)",
     "not violations.any(pose_id != ^id)",
     "violations.any(pose_id = '{ids.pose}')",
@@ -87,6 +112,7 @@ fn Prober.search_for(self, ids: Ids) -> List<Text> {
 
   var lists: List<Text> = [
     "searches/{@search}/violations?",
+    "poses/{@pose}/decisions?",
     "models?",
     "cells?",
     "searches?",
@@ -129,6 +155,9 @@ fn Prober.get_refused(self, ids: Ids) -> List<Text> {
   for path in [@firm.path, ids.path] {
     requests.append([
       ("GET", "{path}/poses/{ids.pose}", "", 404),
+      ("GET", "{path}/poses/{ids.pose}/decisions", "", 404),
+      ("POST", "{path}/poses/{ids.pose}/decisions", decision_json("reopen", joint: "elbow"), 404),
+      ("POST", "{path}/poses/{ids.pose}/decisions", decision_json("waive", joint: "hand"), 404),
       ("GET", "{path}/models/{ids.model}", "", 404),
       ("DELETE", "{path}/models/{ids.model}", "", 404),
       ("PUT", "{path}/cells/{ids.cell}", cell, 404),
@@ -177,7 +206,7 @@ fn expect_same(before: [Text], after: [Text]) {
   expect after.size == before.size
 }
 
-test "no count, page, cursor or sheet depends on another integrator's poses" {
+test "no count, page, cursor or sheet depends on another integrator's poses or decisions" {
   with_server(() => {
     acme = add_prober()
     alone = acme.search_for(ids_of_nothing())
@@ -293,5 +322,21 @@ test "someone at two integrators sees just the one that the path names" {
     pose = bolt.admin.get("{bolt.path}/poses").text_at("items.0.id")
     expect acme.admin.get("{acme.path}/poses/{pose}").status() == 404
     expect ours.submit(their_model, 0, 0).status() == 400
+  })
+}
+
+test "two integrators decide at the same time, through one person" {
+  with_server(() => {
+    stations = add_twins().map(((firm, controller, model)) => Station { firm, controller, model })
+    poses = stations.map(station => station.teach(Taught {}))
+    replies = tasks.map_index(2, i => {
+      stations[i].decide(stations[i].firm.admin, poses[i], decision_json("waive", "Reason {i}"))
+    })
+
+    for i, station in stations {
+      expect station.get("poses/{poses[i]}/decisions").json_at("items") == "[{replies[i].body}]"
+      expect station.get("violations").text_at("items.0.waiver_reason") == "Reason {i}"
+      expect station.get("poses/{poses[1 - i]}/decisions").status() == 404
+    }
   })
 }
