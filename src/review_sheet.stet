@@ -36,7 +36,10 @@ fn by_saved_search(colleague: Colleague, id: Id<Searches>, length: Length) -> Re
 fn download(colleague: Colleague, filter: Str, limit: RowCount) -> Response {
   query = search.violation_query(colleague, filter, sort: "-margin")
   worst = search.in_turn(colleague, () => {
-    db.snapshot(tx => query.page_in<Finding>(edit tx, db.PageRequest { limit }))
+    db.snapshot(tx => {
+      search.turn_off_jit(edit tx)
+      query.page_in<Finding>(edit tx, db.PageRequest { limit })
+    })
   })
 
   // A sheet for people keeps a name from running as a formula.

@@ -33,6 +33,7 @@ pub Results<T: Json> is Json
 
 pub fn results<T: Row + Owned>(colleague: Colleague, query: Query, paging: Paging) -> Results<T> {
   in_turn(colleague, () => db.snapshot(tx => {
+    turn_off_jit(edit tx)
     page = query.page_in<T>(edit tx, paging.page())
     Results {
       items: page.items,
@@ -60,6 +61,10 @@ pub fn in_turn<R>(colleague: Colleague, run: fn() -> R fails error.Error) -> R {
     slots.run_when_free("searches", () => max_searches, time_limit, run) else fail too_slow()
   }) else fail too_slow()
 }
+
+// Postgres would compile each of a status's subqueries, which takes longer than running them, and
+// can't be canceled.
+pub fn turn_off_jit(edit tx: db.Tx) { _ = tx.one<Text>("select set_config('jit', 'off', true)") }
 
 pub fn too_slow() -> error.Error { error.new(504, "a search ran out of time") }
 

@@ -37,8 +37,8 @@ pub fn teachings(colleague: Colleague) -> sql.Rows<Teaching> {
           and later.label is not null
           and (later.label, later.recorded_at) > (pose.label, pose.recorded_at)
         order by later.label, later.recorded_at limit 1) is true as superseded,
-      (select coalesce(pose.cell_id || '/' || pose.model_id || '/' || pose.label, pose.id::text)) as point,
-      (select sha256(convert_to(pose.angles::text, 'UTF8'))) as angles_hash
+      coalesce(pose.cell_id || '/' || pose.model_id || '/' || pose.label, pose.id::text) as point,
+      sha256(convert_to(pose.angles::text, 'UTF8')) as angles_hash
     from {colleague.poses()}
     """
 }
@@ -64,7 +64,8 @@ pub data TrackedViolation is Row {
 //
 // These are subqueries and not joins, so Postgres only runs them for the rows that a search tests
 // or shows. The `exists` saves hashing a pose's angles if its point has no decisions, as most
-// haven't.
+// haven't. Each `(select …)` is worked out once for the pose, and not for each decision that's
+// looked at.
 pub fn violations(colleague: Colleague) -> sql.Rows<TrackedViolation> {
   """
     select pose_id, model_id, cell_id, label, recorded_at, superseded,
@@ -79,8 +80,8 @@ pub fn violations(colleague: Colleague) -> sql.Rows<TrackedViolation> {
         case when exists (select 1 from {colleague.decisions()} where decision.point = pose.point) then (
           select case when decision.action = 'waive' then array[decision.made_by, decision.reason] end
           from {colleague.decisions()}
-          where decision.point = pose.point and decision.angles_hash = pose.angles_hash
-            and decision.joint = found.joint
+          where decision.point = (select pose.point)
+            and decision.angles_hash = (select pose.angles_hash) and decision.joint = found.joint
           order by decision.number desc limit 1) end as waiver
       from {colleague.violations()} found join {teachings(colleague)} pose on pose.id = found.pose_id
     ) decided
