@@ -255,6 +255,15 @@ Violations is tables.OfTenant {
   tenant_column = "integrator"
 }
 
+// The database keeps these up to date as poses arrive.
+pub type Points {}
+
+Points is tables.OfTenant {
+  name = "point"
+  tenant_column = "integrator"
+}
+
+pub fn Colleague.points(self) -> sql.Rows<Points> { Points.readable(@integrator) }
 pub fn Colleague.poses(self) -> sql.Rows<Poses> { Poses.readable(@integrator) }
 pub fn Colleague.violations(self) -> sql.Rows<Violations> { Violations.readable(@integrator) }
 

@@ -100,6 +100,30 @@ test "a stored pose keeps its model, its angles and each of its violations" {
   })
 }
 
+test "poses that an earlier build stored are superseded too" {
+  taught: Sql = """
+    insert into integrator values ('tenant:' || repeat('a', 32), 'Acme');
+    insert into cell (integrator, customer, name) select id, 'Volt', 'weld' from integrator;
+    insert into model (integrator, name, joints, tables)
+    select id, 'arm', array['wrist'], '[]' from integrator;
+    insert into pose (integrator, cell_id, model_id, label, recorded_at, angles, flagged, margin)
+    select integrator, cell.id, model.id, label, day::date, jsonb_build_object('wrist', 0), false, 0
+    from cell join model using (integrator), (values
+      ('P1', '2027-01-02'), ('P1', '2027-01-03'), ('P1', '2027-01-01'),
+      ('P2', '2027-01-01'), ('P2', '2027-01-02'), ('P2', '2099-01-01'),
+      (null, '2027-01-01'), (null, '2027-01-02')) taught (label, day)
+    """
+  test_db.run(main.main, Migrations.steps[..13], inserts: [taught], () => {
+    ann = scenes.signed_up("ann")
+    expect outcome_of(
+      "insert into st_seat (tenant, who, role) select id, {ann.id}, 'quality' from integrator"
+    ) == "saved"
+    page = ann.client.get("/integrators/tenant:{"a".repeat(32)}/poses?sort=label,recorded_at")
+    expect List.filled_by(8, i => page.json_at("items.{i}.superseded") == "true")
+      == [true, true, false, true, false, false, false, false]
+  })
+}
+
 test "a decision can't be changed or deleted" {
   with_old_rows(() => {
     expect outcome_of("""

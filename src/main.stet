@@ -51,6 +51,7 @@ claim never uses db_query.Query.count
 claim never uses tables.OfTenant.readable except [
   access.Colleague.poses,
   access.Colleague.violations,
+  access.Colleague.points,
   access.Colleague.decisions,
   access.Colleague.models,
   access.Colleague.cells,

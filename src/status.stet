@@ -22,24 +22,31 @@ pub data Teaching is Row {
 // way that it's worked out can't change.
 pub data Subject is Row { point: Text, angles_hash: [u8; 32] }
 
-// The integrator's poses. One is superseded if its point's next teaching isn't in the future.
+// The integrator's poses. One is superseded if its point's last teaching is later. If that's in the
+// future, it depends on whether the pose's next teaching is too.
 //
-// Only pose_by_point has this order, so each pose takes one step in that index. Given an `exists`
-// or a `max`, Postgres may choose to read through a point's teachings for each one of them.
+// Only pose_by_point has the subquery's order, so it takes one step in that index. Given an
+// `exists` or a `max`, Postgres may choose to read through a point's teachings for each one of
+// them.
 pub fn teachings(colleague: Colleague) -> sql.Rows<Teaching> {
   """
     select pose.id, pose.model_id, pose.cell_id, pose.label, pose.recorded_at, pose.flagged,
       pose.margin,
-      pose.label is not null and (
-        select later.label = pose.label and later.recorded_at <= now()
-        from {colleague.poses()} later
-        where later.cell_id = pose.cell_id and later.model_id = pose.model_id
-          and later.label is not null
-          and (later.label, later.recorded_at) > (pose.label, pose.recorded_at)
-        order by later.label, later.recorded_at limit 1) is true as superseded,
+      case
+        when pose.label is null or pose.recorded_at = point.last_taught_at then false
+        when point.last_taught_at <= now() then true
+        else (
+          select later.recorded_at <= now() from {colleague.poses()} later
+          where later.cell_id = pose.cell_id and later.model_id = pose.model_id
+            and later.label is not null
+            and (later.label, later.recorded_at) > (pose.label, pose.recorded_at)
+          order by later.label, later.recorded_at limit 1)
+      end as superseded,
       coalesce(pose.cell_id || '/' || pose.model_id || '/' || pose.label, pose.id::text) as point,
       sha256(convert_to(pose.angles::text, 'UTF8')) as angles_hash
     from {colleague.poses()}
+    left join {colleague.points()} on point.cell_id = pose.cell_id
+      and point.model_id = pose.model_id and point.label = pose.label
     """
 }
 

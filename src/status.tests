@@ -1,4 +1,5 @@
 import keys
+import tasks
 import server/scenarios { wait }
 import ./scenes { Station, Taught, add_station, clean_at, flagged_at, with_server }
 
@@ -75,6 +76,15 @@ test "a teaching in the future supersedes once its time comes" {
       expect poses.map(pose => is_superseded(weld, pose)) == expected
       wait(10m)
     }
+  })
+}
+
+test "teachings of a point that arrive at once leave just the latest" {
+  with_server(() => {
+    weld = add_station("acme")
+    times = ["10:00", "11:00", "09:00"]
+    poses = simulate(only: [], () => tasks.map_index(3, i => weld.teach(flagged_at(times[i]))))
+    expect poses.map(pose => is_superseded(weld, pose)) == [true, false, true]
   })
 }
 
