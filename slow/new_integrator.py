@@ -3,14 +3,12 @@
 # waits for Postgres's autovacuum, so it takes minutes. After `stet build`, run it with:
 #
 #   DATA=$(mktemp -d) PROGRAM=$PWD/tmp/main PORT=8091 kit/bin/with-database slow/new_integrator.py
-import os
-import subprocess
 import sys
 import time
 from pathlib import Path
 
 sys.path.insert(0, str(Path(__file__).resolve().parent.parent / "test"))
-from run import Integrator, add_pinned_model, start
+from run import Integrator, add_pinned_model, psql, start
 
 OLD_POSES = """
     insert into pose (integrator, cell_id, model_id, recorded_at, angles, flagged, margin)
@@ -19,10 +17,6 @@ OLD_POSES = """
     insert into violation select integrator, id, 'b', margin, 0, 0, margin from pose;
     analyze pose, violation
 """
-
-
-def psql(statements):
-    subprocess.run(["psql", "-q", os.environ["DATABASE_URL"], "-c", statements], check=True)
 
 
 def main():

@@ -169,6 +169,55 @@ def check_widest_sheet(firm):
             assert [row["label"] for row in csv.DictReader(sheet.splitlines())] == [wide] * 10_000
 
 
+def check_widest_waivers(firm):
+    """The same, where each row also has the longest reason. One pose's waivers cover its 99 twins."""
+    wide, reason = "\N{ROBOT FACE}" * 100, "\N{WRENCH}" * 500
+    joints = [chr(0x20000 + i) + wide[1:] for i in range(100)]
+    model_id = add_pinned_model(firm, wide, joints)
+    call(firm.token, "PUT", f"{firm.path}/cells/{firm.cell_id}", {"customer": wide, "name": wide}, 204)
+    poses = firm.submit(model_id, [dict.fromkeys(joints, 1)] * 100, label=wide, recorded_at="2026-01-01T00:00:00Z")
+    for joint in joints:
+        firm.post(f"/poses/{poses[0]['id']}/decisions", {"joint": joint, "action": "waive", "reason": reason})
+    assert [item["joint"] for item in firm.get(f"/poses/{poses[1]['id']}/decisions")["items"]] == joints[::-1]
+    with ThreadPoolExecutor(3) as pool:
+        for sheet in pool.map(firm.get, ["/violations.csv?limit=10000"] * 3):
+            assert [row["waiver_reason"] for row in csv.DictReader(sheet.splitlines())] == [reason] * 10_000
+
+
+def psql(statements):
+    subprocess.run(["psql", "-q", os.environ["DATABASE_URL"], "-c", statements], check=True)
+
+
+def check_many_teachings(firm):
+    """100,000 flagged poses, stored by plain SQL. Three points have 10,000 each, and 400 share the rest."""
+    model_id = add_pinned_model(firm, "arm", ["a", "b"])
+    psql(f"""
+        insert into pose (integrator, cell_id, model_id, label, recorded_at, angles, flagged, margin)
+        select integrator, '{firm.cell_id}', id,
+          coalesce((array['in turn', 'at once', 'for ever'])[(n + 9999) / 10000], 'P' || n % 400),
+          case when n between 10001 and 20000 then '2026-01-01' when n = 20001 then '2099-01-01'
+            else timestamptz '2026-01-01' - n * interval '1 second' end,
+          jsonb_build_object('a', 0, 'b', n), true, n
+        from model, generate_series(1, 100000) n where id = '{model_id}';
+        insert into violation
+        select integrator, id, 'b', margin, 0, 0, margin from pose where model_id = '{model_id}'""")
+    psql("analyze pose, violation, point")
+    for item in firm.get("/violations?filter=" + quote('label = "at once"'))["items"]:
+        firm.post(f"/poses/{item['pose_id']}/decisions", {"joint": "b", "action": "waive", "reason": "Accepted"})
+
+    current, is_open = 1 + 10_000 + 2 + 400, quote('status = "open"')
+    for path, total in [
+        (f"/violations?filter={is_open}", current - 200),
+        (f"/poses?filter=violations.any({is_open})", current - 200),
+        ("/poses?filter=" + quote("not superseded"), current),
+        (f"/violations.csv?limit=10000&filter={is_open}", 10_000),
+    ]:
+        began = time.monotonic()
+        found = firm.get(path)
+        assert (found.count("\n") - 1 if ".csv" in path else found["total"]) == total, path
+        assert (took := time.monotonic() - began) < 5, f"{path} took {took:.0f} s"
+
+
 def add_pinned_model(firm, name, joints):
     """Returns the id of a model that allows each joint no angle but 0."""
     fixed = [{"at": 0, "lower": 0, "upper": 0}]
@@ -254,6 +303,8 @@ def main():
         check_largest_sheet(cog)
         check_slow_searches(cog, Integrator("dyn"))
         check_widest_sheet(Integrator("eel"))
+        check_widest_waivers(Integrator("fan"))
+        check_many_teachings(Integrator("gear"))
 
         server.kill()
         server.wait()
