@@ -41,6 +41,23 @@ Decision is Row {
 
 // The integrator is locked, so no other decision comes between reading the status and storing this.
 fn decide(colleague: Colleague, edit tx: Tx, id: Id<Poses>, new: NewDecision) -> Created<Decision> {
+  // What's stored is what was sent, for that pose, and only if that joint's status allows it.
+  claim before store(_, _, pose, subject, decision) {
+    pose == id
+      and identical(decision, new)
+      and any subject_of(_, _, read_for) returned found { read_for == id and found == subject }
+      and any status_of(_, _, read_for, joint) returned current {
+        read_for == id and joint == new.joint and allows(current, new.action)
+      }
+  }
+
+  // One that the status allows is always stored, and only once.
+  claim after status_of(_, _, _, _) returned current {
+    if allows(current, new.action) { store called }
+  }
+
+  claim store.calls.size <= 1
+
   subject = subject_of(colleague, edit tx, id)
   current = status_of(colleague, edit tx, id, new.joint)
   match (new.action, current) {
@@ -49,6 +66,10 @@ fn decide(colleague: Colleague, edit tx: Tx, id: Id<Poses>, new: NewDecision) ->
     (:reopen, _) =>
       fail error.conflict("only a waived violation can be reopened", code: "not_waived")
   }
+}
+
+spec fn allows(current: Status, action: Action) -> Bool {
+  current is not :superseded and (current is :waived) == (action is :reopen)
 }
 
 // Fails with 404 if the integrator has no such pose.

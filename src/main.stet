@@ -25,7 +25,7 @@ import ./review_sheet
 import ./saved_searches
 import ./search
 
-// A request only reads poses, violations and decisions as the colleague whom that same request
+// A request only reaches poses, violations and decisions as the colleague whom that same request
 // admitted.
 claim before access.Colleague.poses(colleague) inside http.run_route { was_admitted(colleague) }
 
@@ -33,7 +33,12 @@ claim before access.Colleague.violations(colleague) inside http.run_route {
   was_admitted(colleague)
 }
 
+claim before access.Colleague.points(colleague) inside http.run_route { was_admitted(colleague) }
 claim before access.Colleague.decisions(colleague) inside http.run_route { was_admitted(colleague) }
+
+claim before access.Colleague.new_decisions(colleague) inside http.run_route {
+  was_admitted(colleague)
+}
 
 spec fn was_admitted(colleague: access.Colleague) -> Bool {
   any access.admit_as(_, _, _, _) returned admitted { identical(admitted, colleague) }
