@@ -37,7 +37,7 @@ fn download(colleague: Colleague, filter: Str, limit: RowCount) -> Response {
   query = search.violation_query(colleague, filter, sort: "-margin")
   worst = search.in_turn(colleague, () => {
     db.snapshot(tx => {
-      search.turn_off_jit(edit tx)
+      search.tune_planner(edit tx)
       query.page_in<Finding>(edit tx, db.PageRequest { limit })
     })
   })

@@ -33,7 +33,7 @@ pub Results<T: Json> is Json
 
 pub fn results<T: Row + Owned>(colleague: Colleague, query: Query, paging: Paging) -> Results<T> {
   in_turn(colleague, () => db.snapshot(tx => {
-    turn_off_jit(edit tx)
+    tune_planner(edit tx)
     page = query.page_in<T>(edit tx, paging.page())
     Results {
       items: page.items,
@@ -62,9 +62,14 @@ pub fn in_turn<R>(colleague: Colleague, run: fn() -> R fails error.Error) -> R {
   }) else fail too_slow()
 }
 
-// Postgres would compile each of a status's subqueries, which takes longer than running them, and
-// can't be canceled.
-pub fn turn_off_jit(edit tx: db.Tx) { _ = tx.one<Text>("select set_config('jit', 'off', true)") }
+// Postgres would otherwise compile each of a status's subqueries, which takes longer than running
+// them. And from a search's sixth run it might use a plan that ignores its values and its limit,
+// which can be thirty times slower.
+pub fn tune_planner(edit tx: db.Tx) {
+  _ = tx.one<Text>("""
+    select set_config('jit', 'off', true) || set_config('plan_cache_mode', 'force_custom_plan', true)
+    """)
+}
 
 pub fn too_slow() -> error.Error { error.new(504, "a search ran out of time") }
 
