@@ -1,4 +1,6 @@
+import codec
 import keys
+import sha256
 import tasks
 import server/scenarios
 import server/test_db
@@ -194,5 +196,21 @@ test "a pose's decisions come in pages, the newest first" {
         == reasons
       if reasons == "0" { expect not page.contains(`"next"`) } else { after = page.text_at("next") }
     }
+  })
+}
+
+// Changing either would leave each stored decision covering nothing.
+test "a decision is stored with the point and the hash that earlier ones have" {
+  with_server(() => {
+    weld = add_station("acme")
+    unlabelled = weld.teach(Taught { label: none })
+    for pose in [weld.teach(Taught {}), unlabelled] {
+      expect weld.decide(weld.firm.admin, pose, decision_json("waive")).status() == 201
+    }
+
+    hash = codec.hex(sha256.sha256(`{"elbow": 45000, "wrist": 92500, "shoulder": 0}`))
+    stored =
+      test_db.rows("select point, encode(angles_hash, 'hex') from decision order by length(point)")
+    expect stored == [[unlabelled, hash], ["{weld.controller.cell_id}/{weld.model}/door/P1", hash]]
   })
 }
