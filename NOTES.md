@@ -34,6 +34,7 @@
 - A decision waives or reopens one joint's violation in every pose of its point that has exactly the same angles, now or later. The newest one that covers a violation counts, under its maker's name even after they leave.
 - A violation is superseded if its pose is, else waived if the decision that counts is a waiver, else open. It only has `waived_by` and `waiver_reason` while it's waived.
 - Only an open violation can be waived, and only a waived one reopened (409). So a superseded one can be neither, though its pose still lists the decisions that cover it.
+- Statuses sort by their names: open, superseded, waived.
 - A name or a label has 1 to 100 characters, isn't blank and has no character below a space. A decision's reason is like a name, with up to 500 characters. Names are compared exactly, apart from accounts', which ignore case.
 - A model's or a saved search's name is unique in its integrator, and a cell's for its customer. A customer is just a name on its cells.
 - Renaming a cell or its customer renames it in its earlier poses too.
