@@ -1,7 +1,7 @@
 # Notes
 
 ## Open questions
-- **Has a violation the field `superseded`?** The ticket gives it to poses, but also wants it in saved searches and in `violations.any(...)`, which are about violations. So violations can be filtered and sorted by their pose's `superseded`, but only show their `status`.
+- **Which way does a sheet in degrees round?** The ticket only says "to a tenth". Rounding everything to the nearest would break rules 3 and 4: an upper limit of 89960 would show as 90.0, which is flagged if it's taught, and a wrist at 90020 with a limit of 90000 would show as on its limit, with a margin of 0.0. So limits are rounded inwards, and angles and margins to the nearest unless that would hide the violation. A margin can then look up to 0.049° milder than it is. The alternative is to round every margin up and every angle outwards, so that 92510 shows as 92.6.
 
 ## Rules that must always hold
 1. A model is refused unless each table's driving angles strictly increase and every lower limit is at most its upper limit.
@@ -15,6 +15,8 @@
 9. A violation is open unless its own point has been taught later, or a person's waiver of that joint at those very angles still stands.
 10. No later teaching or decision changes a pose's flag, margin or recorded violations, and no decision is lost or altered.
 11. One integrator's poses and decisions never show in another's answers or affect them.
+12. A sheet in degrees has the same violations, in the same order, as that sheet in millidegrees.
+13. Asking for degrees changes nothing that's stored, and no other answer.
 
 ## Other rules
 - Angles and limits are within ±1,000,000,000 millidegrees. A joint that's exactly on its limit is within it.
@@ -34,6 +36,7 @@
 - A decision waives or reopens one joint's violation in every pose of its point that has exactly the same angles, now or later. The newest one that covers a violation counts, under its maker's name even after they leave.
 - A violation is superseded if its pose is, else waived if the decision that counts is a waiver, else open. It only has `waived_by` and `waiver_reason` while it's waived.
 - Only an open violation can be waived, and only a waived one reopened (409). So a superseded one can be neither, though its pose still lists the decisions that cover it.
+- Violations can be filtered and sorted by their pose's `superseded`, but only show their `status`.
 - Statuses sort by their names: open, superseded, waived.
 - A name or a label has 1 to 100 characters, isn't blank and has no character below a space. A decision's reason is like a name, with up to 500 characters. Names are compared exactly, apart from accounts', which ignore case.
 - A model's or a saved search's name is unique in its integrator, and a cell's for its customer. A customer is just a name on its cells.
@@ -45,6 +48,9 @@
 - A cell's key goes on working after its maker leaves. Revoking a key that the cell doesn't have does nothing, and gets 204.
 - Saved searches are shared: anyone at the integrator may run or delete them. One that couldn't be run isn't saved.
 - A sheet always has the worst matches first, whatever order its saved search has. Text that a spreadsheet would run as a formula, or change as a number, gets a ' before it. Text that looks like a date or a time, such as `MAR12`, `DEC-1` or `10 AM`, is written as it is.
+- A sheet's `unit` is "millidegrees", as it is if it's left out, or "degrees". Any other, even an empty one, gets 400. Filters, models, poses and JSON replies are always in millidegrees.
+- In degrees, a lower limit is rounded up to a tenth and an upper limit down. So a range with no whole tenth in it shows as empty, with its lower limit above its upper.
+- In degrees, an angle or a margin is rounded to the nearest tenth, and a half away from zero. But a margin is at least 0.1, and an angle at least 0.1 past the shown limit that it broke (or broke by more). Each is rounded from its own millidegrees, so a margin can differ by 0.1 from the gap between the shown angle and limit.
 - An unknown query parameter is ignored, so `?joint=elbow` in place of `?filter=joint = "elbow"` returns every violation.
 - A page has at most 200 poses or violations, or 100 of anything else.
 - Each server runs 3 of an integrator's searches and sheets at once, and 8 in all. The rest wait their turn. One that takes over 30 seconds, counting that wait, gets 504.
