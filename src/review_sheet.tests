@@ -1,8 +1,11 @@
+import json
 import keys
 import server/scenarios { Reply }
+import ./arm { Table }
+import ./limits { Angle, Breakpoint }
 import ./scenes {
-  Taught, add_firm, add_station, clean_at, decision_json, firm_with_poses, margins, search_json,
-  with_server,
+  Station, Taught, add_firm, add_station, clean_at, decision_json, firm_with_poses, margins,
+  search_json, with_server,
 }
 
 with scenarios, Keys, keys.KeyChecks = scenes.database_password()
@@ -60,5 +63,116 @@ test "a sheet ends with each violation's status, and can have just the open ones
     saved = ann.post("{weld.firm.path}/searches", search_json("open", `status = "open"`))
     expect first_column(weld.get("searches/{saved.text_at("id")}/violations.csv")) == "margin 1000"
     expect margins(weld.find("poses", `violations.any(status = "open")`)) == [1_000]
+  })
+}
+
+// ## In degrees
+
+const in_degrees_path = "violations.csv?unit=degrees"
+
+// Each row's margin, joint, angle, limits and model.
+fn beginnings(sheet: Reply) -> List<Text> { rows_of(sheet)[1..].map(cells => cells[..6].join(",")) }
+
+fn labels(sheet: Reply) -> Text { rows_of(sheet)[1..].map(cells => copy cells[8]).join(" ") }
+
+// Teaches a pose of a new model, whose wrist has a fixed range.
+fn Station.teach_fixed(self, model: Str, lower: Angle, upper: Angle, wrist: Int) {
+  fixed: List<Breakpoint> = [Breakpoint { at: 0, lower, upper }]
+  tables: List<Table> = [Table { joint: "wrist", driver: "elbow", breakpoints: fixed }]
+  joints: List<Text> = ["shoulder", "elbow", "wrist"]
+  body = json.object().put("name", model).put("joints", joints).put("tables", tables).finish()
+  id = @firm.admin.post("{@firm.path}/models", body).text_at("id")
+  expect @controller.submit(id, 45_000, wrist).status() == 201
+}
+
+// Returns the path of its sheet.
+fn Station.save_search(self, filter: Str) -> Text {
+  id = @firm.admin.post("{@firm.path}/searches", search_json("saved", filter)).text_at("id")
+  "searches/{id}/violations.csv"
+}
+
+test "degrees change four columns of a sheet, and millidegrees none" {
+  with_server(() => {
+    weld = add_station("acme")
+    _ = weld.teach(Taught { wrist: 92_500 })
+    usual = weld.get("violations.csv")
+    (rounded, exact) = (rows_of(weld.get(in_degrees_path)), rows_of(usual))
+    expect rounded.map(cells => cells[..6].join(","))
+      == ["margin_deg,joint,angle_deg,lower_deg,upper_deg,model", "2.5,wrist,92.5,-75.0,90.0,arm-6"]
+    expect exact.map(cells => cells[..6].join(","))
+      == ["margin,joint,angle,lower,upper,model", "2500,wrist,92500,-75000,90000,arm-6"]
+    expect rounded.map(cells => copy cells[6..]) == exact.map(cells => copy cells[6..])
+    expect weld.get("violations.csv?unit=millidegrees").body == usual.body
+  })
+}
+
+test "degrees stay numbers, however negative or large" {
+  with_server(() => {
+    weld = add_station("acme")
+    _ = weld.teach(Taught { wrist: -80_000 })
+    weld.teach_fixed("near", 0, 500, wrist: -500)
+    weld.teach_fixed("far", -1_000_000_000, -1_000_000_000, wrist: 1_000_000_000)
+    expect beginnings(weld.get(in_degrees_path)) == [
+      "2000000.0,wrist,1000000.0,-1000000.0,-1000000.0,far",
+      "5.0,wrist,-80.0,-75.0,90.0,arm-6",
+      "0.5,wrist,-0.5,0.0,0.5,near",
+    ]
+  })
+}
+
+test "a sheet in degrees never widens a range, or hides a slight violation" {
+  with_server(() => {
+    weld = add_station("acme")
+    _ = weld.teach(Taught { wrist: 90_020 })
+    weld.teach_fixed("odd", -60, 89_960, wrist: -61)
+    expect beginnings(weld.get(in_degrees_path))
+      == ["0.1,wrist,90.1,-75.0,90.0,arm-6", "0.1,wrist,-0.1,0.0,89.9,odd"]
+  })
+}
+
+test "a sheet in degrees is filtered, sorted and cut short in millidegrees" {
+  with_server(() => {
+    weld = add_station("acme")
+    for (label, wrist) in [("P1", 92_580), ("P2", 92_590), ("P3", 95_000)] {
+      _ = weld.teach(Taught { label, wrist })
+    }
+
+    expect rows_of(weld.get(in_degrees_path))[1..].map(row => "{row[8]} {row[0]} {row[2]}")
+      == ["P3 5.0 95.0", "P2 2.6 92.6", "P1 2.6 92.6"]
+    expect labels(weld.get("{in_degrees_path}&limit=2")) == "P3 P2"
+    expect labels(weld.get("{in_degrees_path}&filter=margin%3E2585")) == "P3 P2"
+  })
+}
+
+test "a sheet in degrees has waivers, and a saved search doesn't remember its unit" {
+  with_server(() => {
+    weld = add_station("acme")
+    waived = weld.teach(Taught { label: "P1", wrist: 93_000 })
+    _ = weld.teach(Taught { label: "P2", wrist: 91_000 })
+    ann = weld.firm.hire("ann", "quality").client
+    expect weld.decide(ann, waived, decision_json("waive", "=ok")).status() == 201
+    row = copy rows_of(weld.get(in_degrees_path))[1]
+    expect row[..3].join(",") == "3.0,wrist,93.0" and row[13..].join(",") == "waived,ann,'=ok"
+
+    saved = weld.save_search(`status = "open"`)
+    expect beginnings(weld.get("{saved}?unit=degrees")) == ["1.0,wrist,91.0,-75.0,90.0,arm-6"]
+    expect beginnings(weld.get(saved)) == ["1000,wrist,91000,-75000,90000,arm-6"]
+  })
+}
+
+test "only sheets have a unit, and they refuse any but the two" {
+  with_server(() => {
+    weld = add_station("acme")
+    for sheet in ["violations.csv", weld.save_search("")] {
+      expect first_column(weld.get("{sheet}?unit=degrees")) == "margin_deg"
+      for unit in ["radians", "Degrees", "degrees%20", "1", ""] {
+        refusal = weld.get("{sheet}?unit={unit}")
+        expect refusal.status() == 400 and refusal.text_at("field") == "unit"
+      }
+    }
+
+    _ = weld.teach(Taught { wrist: 92_500 })
+    expect margins(weld.get("violations?unit=degrees")) == [2_500]
+    expect margins(weld.get("violations?unit=radians")) == [2_500]
   })
 }
