@@ -192,14 +192,19 @@ fn read_pages(firm: Firm, path: Str, limit: Int, total: Int) -> List<Row> {
   }
 }
 
+// Also expects the sheet in degrees to have the same rows in the same order, even where they tie.
 fn read_sheet(firm: Firm, path: Str) -> List<Row> {
+  rounded = csv.rows(firm.admin.get("{firm.path}/{path}&unit=degrees").body, ',')
   lines = csv.rows(firm.admin.get("{firm.path}/{path}").body, ',')
+  expect rounded.map(unitless_cells) == lines.map(unitless_cells)
   lines[1..].map(line => {
     var row = Row()
     for i, name in lines[0] { row[name] = value_of(name, line[i]) }
     row
   })
 }
+
+fn unitless_cells(line: List<Text>) -> List<Text> { [copy line[1]] + line[5..] }
 
 // A violation can be searched by `superseded`, but doesn't show it.
 fn as_shown(item: Item) -> Row {

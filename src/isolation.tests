@@ -118,7 +118,11 @@ fn Prober.search_for(self, ids: Ids) -> List<Text> {
     "searches?",
     "people?",
   ]
-  var sheets: List<Text> = ["searches/{@search}/violations.csv?"]
+  var sheets: List<Text> = [
+    "searches/{@search}/violations.csv?",
+    "searches/{@search}/violations.csv?unit=degrees",
+    "violations.csv?unit=degrees",
+  ]
   for filter in of_either + of_poses {
     for sort in ["", "-violations.margin,model"] {
       lists.push("poses?filter={filter.percent_encode()}&sort={sort}")

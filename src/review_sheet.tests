@@ -176,3 +176,25 @@ test "only sheets have a unit, and they refuse any but the two" {
     expect margins(weld.get("violations?unit=radians")) == [2_500]
   })
 }
+
+test "asking for degrees changes no other answer" {
+  with_server(() => {
+    weld = add_station("acme")
+    pose = weld.teach(Taught { elbow: 45_123, wrist: 92_549 })
+    saved = weld.save_search("margin > 100")
+    paths = [
+      "poses/{pose}",
+      "models/{weld.model}",
+      "searches",
+      "violations",
+      "violations.csv",
+      saved,
+    ]
+    earlier = paths.map(path => weld.get(path).body)
+    for sheet in [in_degrees_path, "{saved}?unit=degrees"] {
+      expect beginnings(weld.get(sheet)) == ["2.6,wrist,92.5,-74.8,89.9,arm-6"]
+    }
+
+    expect paths.map(path => weld.get(path).body) == earlier
+  })
+}
