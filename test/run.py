@@ -14,7 +14,6 @@ import subprocess
 import time
 from concurrent.futures import ThreadPoolExecutor
 from contextlib import contextmanager
-from decimal import ROUND_CEILING, ROUND_FLOOR, ROUND_HALF_UP, Decimal
 from fractions import Fraction
 from urllib.parse import quote
 
@@ -139,31 +138,6 @@ def check_random_models(firm, rng):
         tables = [random_table(rng, joints, reach, rng.randint(1, 4)) for _ in range(rng.randint(0, 3))]
         margins += check_poses(firm, rng, {"name": f"arm {i}", "joints": joints, "tables": tables}, reach, 25)
     return margins
-
-
-def in_degrees(row):
-    """What a row of a sheet in millidegrees should become."""
-    tenth = Decimal("0.1")
-    exact = {name: Decimal(row[name]) / 1000 for name in ["margin", "angle", "lower", "upper"]}
-    lower, upper = exact["lower"].quantize(tenth, ROUND_CEILING), exact["upper"].quantize(tenth, ROUND_FLOOR)
-    angle, margin = (exact[name].quantize(tenth, ROUND_HALF_UP) for name in ["angle", "margin"])
-    if exact["angle"] - exact["upper"] >= exact["lower"] - exact["angle"]:
-        angle = max(angle, upper + tenth)
-    else:
-        angle = min(angle, lower - tenth)
-    shown = {"margin": max(margin, tenth), "angle": angle, "lower": lower, "upper": upper}
-    # Adding 0 turns -0.0 into 0.0.
-    return [(f"{name}_deg", str(shown[name] + 0)) if name in shown else (name, row[name]) for name in row]
-
-
-def check_degrees(firm):
-    """Several people download the longest sheet in degrees at once."""
-    path = "/violations.csv?limit=10000"
-    expected = [in_degrees(row) for row in csv.DictReader(firm.get(path).splitlines())]
-    assert expected
-    with ThreadPoolExecutor(3) as pool:
-        for sheet in pool.map(firm.get, [path + "&unit=degrees"] * 3):
-            assert [list(row.items()) for row in csv.DictReader(sheet.splitlines())] == expected
 
 
 def check_largest_models(firm, rng):
@@ -324,14 +298,11 @@ def main():
     try:
         acme = Integrator("acme")
         margins = check_random_models(acme, rng)
-        check_degrees(acme)
         check_largest_models(Integrator("bolt"), rng)
         cog = Integrator("cog")
         check_largest_sheet(cog)
         check_slow_searches(cog, Integrator("dyn"))
-        eel = Integrator("eel")
-        check_widest_sheet(eel)
-        check_degrees(eel)
+        check_widest_sheet(Integrator("eel"))
         check_widest_waivers(Integrator("fan"))
         check_many_teachings(Integrator("gear"))
 

@@ -1,0 +1,51 @@
+#!/usr/bin/env python3
+# Compares the built server's sheets in degrees with exact decimals, for random models and for the
+# longest sheet of the widest names.
+import csv
+import random
+from concurrent.futures import ThreadPoolExecutor
+from decimal import ROUND_CEILING, ROUND_FLOOR, ROUND_HALF_UP, Decimal
+
+from run import Integrator, check_random_models, check_widest_sheet, start
+
+
+def in_degrees(row):
+    """What a row of a sheet in millidegrees should become."""
+    tenth = Decimal("0.1")
+    exact = {name: Decimal(row[name]) / 1000 for name in ["margin", "angle", "lower", "upper"]}
+    lower, upper = exact["lower"].quantize(tenth, ROUND_CEILING), exact["upper"].quantize(tenth, ROUND_FLOOR)
+    angle, margin = (exact[name].quantize(tenth, ROUND_HALF_UP) for name in ["angle", "margin"])
+    if exact["angle"] - exact["upper"] >= exact["lower"] - exact["angle"]:
+        angle = max(angle, upper + tenth)
+    else:
+        angle = min(angle, lower - tenth)
+    shown = {"margin": max(margin, tenth), "angle": angle, "lower": lower, "upper": upper}
+    # Adding 0 turns -0.0 into 0.0.
+    return [(f"{name}_deg", str(shown[name] + 0)) if name in shown else (name, row[name]) for name in row]
+
+
+def check_degrees(firm):
+    """Several people download the longest sheet in degrees at once."""
+    path = "/violations.csv?limit=10000"
+    expected = [in_degrees(row) for row in csv.DictReader(firm.get(path).splitlines())]
+    assert expected
+    with ThreadPoolExecutor(3) as pool:
+        for sheet in pool.map(firm.get, [path + "&unit=degrees"] * 3):
+            assert [list(row.items()) for row in csv.DictReader(sheet.splitlines())] == expected
+
+
+def main():
+    server = start()
+    try:
+        acme, bolt = Integrator("acme"), Integrator("bolt")
+        check_random_models(acme, random.Random(1))
+        check_degrees(acme)
+        check_widest_sheet(bolt)
+        check_degrees(bolt)
+    finally:
+        server.kill()
+        server.wait()
+
+
+if __name__ == "__main__":
+    main()
