@@ -1,5 +1,59 @@
 # Reviews
 
+## 2027-01-07, second review, at 3ae50d2
+I looked where the review below didn't, mainly at an integrator with many cells and models, and found two bugs. Both are searches that time out. That review's bug is still open. I used `stet run` on Postgres 15, sent every pose through the API, and waited over a minute for autovacuum before each timing.
+
+### Bug 1: a search for poses by joint times out with 40 cells and 40 models
+**Input.** On an empty database, give one integrator 40 cells and 40 copies of README.md's arm-6, one for each cell. Each cell uploads the points `P0` to `P399` three times, with no `recorded_at`, which makes 48,000 poses. The elbow is at 45000, and the wrist is at 92500 in every fourth point and otherwise at 0. Wait for autovacuum, and don't run `analyze` by hand. Then ask for `GET ~/poses` with:
+
+    violations.any(joint = "wrist")
+
+**Right answer.** 200 with a `total` of 12,000, in about a second. SPEC.md has staff search poses by joint, and `violations.any(...)` is the way to do it. `GET ~/violations` with `joint = "wrist"` takes 0.1 s on the same data, as does `GET ~/poses` with `flagged`.
+
+**What it did.** It took 29.5 s once, and then got 504 after 30 s, with nothing else running. `violations.any()` and `violations.any(margin > 1000)` got 504 too. Adding `and status = "open"` inside the parentheses made it 0.8 s.
+
+| Cells, and as many models | Poses | Result |
+|-|-|-|
+| 40 | 16,000 | 0.4 s |
+| 20 | 48,000 | 8 s |
+| 40 | 48,000 | 29.5 s or 504 |
+| 40 | 96,000 | 504, on both tries |
+| 40 | 96,000, after `analyze cell, model` by hand | 0.2 s |
+
+So a test that analyzes every table won't see it. README.md says that autovacuum ends slow searches in about a minute, but this lasted through several of its rounds.
+
+### Bug 2: a search for poses with a status other than a given one times out
+**Input.** The same, with 20 cells and models and six uploads, which also makes 48,000 poses. Ask for `GET ~/poses` with:
+
+    violations.any(status != "open")
+
+**Right answer.** 200 with a `total` of 10,000, in about a second. The ticket for statuses says that they work like any other field, also in `violations.any(...)`. `violations.any(status in ("waived", "superseded"))` means the same, and takes 0.9 s.
+
+**What it did.** 504 after 30 s. Unlike bug 1, it stays after `analyze`. It also happens on data where the last review's `not violations.any(status = "open")` is quick, such as the last two rows here, so a cure for one may miss the other.
+
+| Data | Filter in `violations.any(...)` | Result |
+|-|-|-|
+| 40 cells as above, 16,000 poses | `status != "waived"` | 14 s |
+| 40 cells as above, 96,000 poses, `cell` and `model` analyzed by hand | `status != "waived"`, or `status != "open"` | 504 |
+| 10 cells and 3 six-joint models, 52,000 poses, a quarter flagged | `status != "open"`, or `not status = "open"` | 21 to 24 s |
+| The same with 100,000 poses, also after `analyze` | `status != "open"` | 504 |
+
+### For the owner to decide
+I saw each of these. They follow from NOTES.md or from how filters work, but give no warning.
+- **Revoking a key under the wrong cell** gets 204, and the key goes on submitting poses. Someone who picks the wrong cell will think that a leaked key is dead.
+- **A date in a filter is that day's first instant, in UTC.** `recorded_at = 2026-01-01` finds nothing that was taught during that day, and a range that ends with `<= 2026-01-01` leaves the day out. README.md doesn't say so.
+- **`contains` only ignores the case of ASCII letters.** README.md finds Volt with `customer contains "volt"`, but `"škoda"` doesn't find ŠKODA, nor `"müller"` MÜLLER.
+- **Accounts can look alike.** `аnn`, with a Cyrillic first letter, can be opened beside `ann`. It still needs an invitation, but a decision only shows its maker's name.
+
+### What else I tried, and found right
+- Some 75 searches and sheets, with their second pages, among 20,000, 52,000 and 100,000 poses in 10 cells, with waivers. Apart from bug 2, none took over about 3 s.
+- Paging by 7 rows against one whole page, in some 90 sort orders with missing values, ties and the longest reasons.
+- Those pages, a sheet and ten waivers at once, on a database with another time zone, date style and default isolation level.
+- A restore from `pg_dump`. Sheets and waivers were the same, a retry got its first pose, and a new teaching superseded an older one.
+- Revoking a key and renaming a cell while that cell sends poses on 32 connections. The slowest took 1.2 s.
+- A pose with a repeated or misspelled member, a fraction, a leap second or a time with no zone; odd idempotency keys; joints named `NULL` or `\`; and a filter on the exact time that a pose shows.
+- A waiver retried after a reopening, and a cell's key after its maker changes their password.
+
 ## 2027-01-07, at 07d168d
 I ran the built server on Postgres 15, with its default settings, and found one bug.
 
