@@ -1,6 +1,6 @@
 import keys
 import server/scenarios { as_user }
-import ./scenes { add_firm, key_json, pose_json, with_server }
+import ./scenes { CellController, Firm, add_firm, key_json, pose_json, with_server }
 
 with scenarios, Keys, keys.KeyChecks = scenes.database_password()
 
@@ -47,7 +47,7 @@ test "nobody manages the keys of another integrator's cell" {
     }
 
     own_cell = "{bolt.path}/cells/{bolt.add_cell("Volt", "weld")}"
-    _ = bolt.admin.delete("{own_cell}/keys/{id}")
+    expect bolt.admin.delete("{own_cell}/keys/{id}").status() == 404
     expect acme.admin.get(acme.path + path).int_at("items.size") == 1
   })
 }
@@ -60,10 +60,43 @@ test "a key outlasts its maker, and is only revoked through its own cell" {
     made = eve.client.post("{acme.path}/cells/{weld}/keys", key_json(eve.client))
     controller = as_user("weld").with_header("authorization", "Bearer {made.text_at("key")}")
     expect acme.admin.delete("{acme.path}/people/{eve.id}").status() == 204
-    expect acme.admin.delete("{acme.path}/cells/{glue}/keys/{made.text_at("id")}").status() == 204
+    expect acme.admin.delete("{acme.path}/cells/{glue}/keys/{made.text_at("id")}").status() == 404
 
     pose = controller.post("/poses", pose_json(model, 0, 0)).text_at("id")
     expect acme.admin.get("{acme.path}/poses/{pose}").text_at("cell_id") == weld
+  })
+}
+
+fn CellController.key_id(self) -> Str { @key_path.cut_last('/').1 else panic("it's a path") }
+
+fn Firm.keys_of(self, cell: CellController) -> Text { "{@path}/cells/{cell.cell_id}/keys" }
+
+test "revoking a key under the wrong cell, or again, gets 404" {
+  with_server(() => {
+    acme = add_firm("acme")
+    (one, two) = (acme.add_controller("Volt", "weld-1"), acme.add_controller("Volt", "weld-2"))
+    model = acme.add_model("arm-6")
+    expect acme.admin.delete("{acme.keys_of(one)}/{two.key_id()}").status() == 404
+    for cell in [one, two] {
+      expect acme.admin.get(acme.keys_of(cell)).text_at("items.0.id") == cell.key_id()
+      expect cell.submit(model, 45_000, 92_500).status() == 201
+    }
+
+    expect acme.admin.delete(two.key_path).status() == 204
+    expect two.submit(model, 45_000, 92_500).status() == 401
+    expect acme.admin.delete(two.key_path).status() == 404
+    expect one.submit(model, 45_000, 92_500).status() == 201
+  })
+}
+
+test "another integrator's key is refused just as an unknown one is" {
+  with_server(() => {
+    (acme, bolt) = (add_firm("acme"), add_firm("bolt"))
+    (ours, theirs) = (acme.add_controller("Volt", "weld-1"), bolt.add_controller("Amp", "weld-1"))
+    refusal = acme.admin.delete("{acme.keys_of(ours)}/{theirs.key_id()}")
+    unknown = acme.admin.delete("{acme.keys_of(ours)}/nope")
+    expect refusal.status() == 404 and unknown.status() == 404 and refusal.body == unknown.body
+    expect theirs.submit(bolt.add_model("arm-6"), 45_000, 92_500).status() == 201
   })
 }
 
