@@ -1,6 +1,6 @@
 import keys
 import server/scenarios { as_user }
-import ./scenes { CellController, Firm, add_firm, key_json, pose_json, with_server }
+import ./scenes { add_firm, key_json, pose_json, with_server }
 
 with scenarios, Keys, keys.KeyChecks = scenes.database_password()
 
@@ -66,10 +66,6 @@ test "a key outlasts its maker, and is only revoked through its own cell" {
     expect acme.admin.get("{acme.path}/poses/{pose}").text_at("cell_id") == weld
   })
 }
-
-fn CellController.key_id(self) -> Str { @key_path.cut_last('/').1 else panic("it's a path") }
-
-fn Firm.keys_of(self, cell: CellController) -> Text { "{@path}/cells/{cell.cell_id}/keys" }
 
 test "revoking a key under the wrong cell, or again, gets 404" {
   with_server(() => {

@@ -91,6 +91,10 @@ pub fn key_json(user: TestClient) -> Text {
 // `key_path` is where its key is revoked.
 pub data CellController { client: TestClient, cell_id: Text, key_path: Text }
 
+pub fn CellController.key_id(self) -> Text { @key_path.cut_last('/').1 else panic("it's a path") }
+
+pub fn Firm.keys_of(self, cell: CellController) -> Text { "{@path}/cells/{cell.cell_id}/keys" }
+
 // Adds a cell, and a key for it.
 pub fn Firm.add_controller(self, customer: Str, cell: Str) -> CellController {
   @add_key(@add_cell(customer, cell), "{customer}-{cell}")
