@@ -9,7 +9,7 @@
 3. Between breakpoints a limit lies between its neighbours' values, and rounding only ever narrows the range.
 4. A pose is flagged exactly when some joint is outside the range worked out from that pose's own angles. Its margin is its worst violation's, and no joint has two.
 5. An integrator sees only its own customers' cells. Its counts, pages, sheets and refusals never reflect another integrator's poses.
-6. A controller's key submits poses for its own cell and does nothing else, and stops when it's revoked.
+6. A controller's key submits poses for its own cell and does nothing else, and submits none once a revocation of it has succeeded. A refused revocation changes nothing, and tells nothing of another integrator's keys.
 7. A pose that was accepted is kept with all of its violations, and a retry under the same idempotency key doesn't record it twice.
 8. Slow searches never keep a pose waiting for a connection, and one integrator's never keep another's waiting for a turn.
 9. A violation is open unless its own point has been taught later, or a person's waiver of that joint at those very angles still stands.
@@ -45,7 +45,7 @@
 - Anyone may open an account, which reaches nothing until it has a role. An account may have roles at several integrators. The operator has none unless one is given.
 - An invitation works once, for whoever has its code, for a week, and only while its sender is an admin.
 - An integrator's last admin can't be removed or demoted (409).
-- A cell's key goes on working after its maker leaves. Revoking a key that the cell doesn't have does nothing, and gets 204.
+- A cell's key goes on working after its maker leaves. Revoking a key that the named cell doesn't have gets the same 404 whether it's another cell's, another integrator's, already revoked or unknown.
 - Saved searches are shared: anyone at the integrator may run or delete them. One that couldn't be run isn't saved.
 - A sheet always has the worst matches first, whatever order its saved search has. Text that a spreadsheet would run as a formula, or change as a number, gets a ' before it. Text that looks like a date or a time, such as `MAR12`, `DEC-1` or `10 AM`, is written as it is.
 - A sheet's `unit` is "millidegrees", as it is if it's left out, or "degrees". Any other, even an empty one, gets 400. Filters, models, poses and JSON replies are always in millidegrees.

@@ -230,8 +230,29 @@ pub fn Engineer.manage_cell(self, edit tx: Tx, id: Id<Cells>) -> ManagedCell {
 pub fn ManagedCell.key_rights(self) -> api_keys_sql.Rights { api_keys_sql.device_key_rights(@id) }
 pub fn ManagedCell.keys(self) -> List<api_keys_sql.Key> { api_keys_sql.list_device_keys(@id) }
 
-pub fn ManagedCell.revoke_key(self, edit tx: Tx, key_id: Str) {
-  api_keys_sql.revoke_device_keys(edit tx, @id, key_id)
+// A key that its cell was seen to have. The library would "revoke" any other without complaint.
+pub type CellKey { cell_id: Text, id: Text }
+
+// Fails with 404 if the cell has no such key. The library can't list keys inside a transaction.
+pub fn ManagedCell.find_key(self, id: Str) -> CellKey {
+  if not @keys().any(key => key.id == id) { fail error.not_found() }
+  CellKey { cell_id: @id, id }
+}
+
+pub type RevokedKeys {}
+
+RevokedKeys is tables.OfTenant {
+  name = "revoked_key"
+  tenant_column = "integrator"
+}
+
+// Fails with 404 if the key has been revoked since it was found.
+pub fn Engineer.revoke_key(self, edit tx: Tx, key: CellKey) {
+  revoked = RevokedKeys.writable(@colleague.integrator)
+  tx.must_change(
+    "insert into {revoked} (id) values ({key.id}) on conflict (integrator, id) do nothing"
+  )
+  api_keys_sql.revoke_device_keys(edit tx, key.cell_id, key.id)
 }
 
 // ## Poses

@@ -92,6 +92,7 @@ test "another integrator's key is refused just as an unknown one is" {
     refusal = acme.admin.delete("{acme.keys_of(ours)}/{theirs.key_id()}")
     unknown = acme.admin.delete("{acme.keys_of(ours)}/nope")
     expect refusal.status() == 404 and unknown.status() == 404 and refusal.body == unknown.body
+    expect acme.admin.delete("{acme.keys_of(ours)}/%00").text_at("code") == "odd_path"
     expect theirs.submit(bolt.add_model("arm-6"), 45_000, 92_500).status() == 201
   })
 }

@@ -246,5 +246,15 @@ pub Migrations is db.Schema {
         analyze point
         """,
     ),
+    // This lets just one of several requests that revoke a key at once succeed.
+    db.step(
+      "create_revoked_key",
+      """
+        create table revoked_key (
+          integrator text not null references integrator,
+          id text not null,
+          primary key (integrator, id))
+        """,
+    ).ignorable(),
   ]
 }

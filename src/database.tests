@@ -148,7 +148,7 @@ test "a table's statistics are due after a thousand new rows, however large it i
         from pg_class, pg_options_to_table(reloptions) where option_name like 'autovacuum_analyze%')
       select relname from pg_class join pg_attribute on attrelid = pg_class.oid
       where relkind = 'r' and attname = 'integrator'
-        and relname not in ('model', 'cell', 'saved_search', 'invitation')
+        and relname not in ('model', 'cell', 'saved_search', 'invitation', 'revoked_key')
         and 2 > (
           select count(*) from setting where setting.oid = pg_class.oid
             and (name = 'autovacuum_analyze_scale_factor' and value = 0

@@ -38,7 +38,7 @@ test "a revocation succeeds exactly when it ends a key, and all refusals are ali
     for _ in 0..10 {
       (named, at) = (pick(edit rng, issued), rng.below(issued.size))
       real = issued[at].id()
-      id = if rng.chance(0.8) { real } else { pick(edit rng, ["nope", "%00", "%25", "{real}%20"]) }
+      id = if rng.chance(0.8) { real } else { pick(edit rng, ["nope", "%27", "%25", "{real}%20"]) }
       reply = named.firm.admin.delete("{named.cell_keys()}/{id}")
       if id == real and issued[at].is_live and issued[at].cell_keys() == named.cell_keys() {
         expect reply.status() == 204

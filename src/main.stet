@@ -71,6 +71,7 @@ claim never uses tables.OfTenant.writable except [
   access.Colleague.new_decisions,
   access.Engineer.models,
   access.Engineer.cells,
+  access.Engineer.revoke_key,
   access.Colleague.searches,
   access.Admin.people,
   access.Admin.invitations,
