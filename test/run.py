@@ -59,7 +59,7 @@ class Integrator:
         operator = call(None, "POST", "/session", {"name": "operator", "password": PASSWORD})
         admin = call(None, "POST", "/accounts", {"name": name, "password": PASSWORD}, 201)
         added = call(operator["token"], "POST", "/integrators", {"name": name, "admin_id": admin["id"]}, 201)
-        self.token, self.path = admin["token"], f"/integrators/{added['id']}"
+        self.token, self.id, self.path = admin["token"], added["id"], f"/integrators/{added['id']}"
         self.cell_id = self.post("/cells", {"customer": "Volt", "name": "weld"})["id"]
         self.key = self.post(f"/cells/{self.cell_id}/keys", {"label": "plc", "password": PASSWORD})["key"]
 
