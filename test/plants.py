@@ -1,4 +1,5 @@
 # Large sets of poses, for timing searches. They're stored by plain SQL, since sending them takes minutes.
+import json
 import os
 import subprocess
 import time
@@ -8,37 +9,52 @@ from urllib.parse import quote
 
 from run import psql, start
 
-ARM_6 = '[{"at": 0, "lower": -120000, "upper": 120000}, {"at": 90000, "lower": -30000, "upper": 60000}]'
+ARM_6 = [{"at": 0, "lower": -120_000, "upper": 120_000}, {"at": 90_000, "lower": -30_000, "upper": 60_000}]
 
 
 @dataclass
 class Plant:
-    """Each cell has its own copy of arm-6, and uploads the points P0, P1 and so on."""
+    """Each cell has its own copy of arm-6, and uploads the points P0, P1 and so on. A bad pose has
+    each of `joints` past its limit, and the first `waivers` bad points of each cell have their wrist waived."""
 
     cells: int
     points: int
     uploads: int = 1
     bad_every: int = 4
+    joints: tuple = ("wrist",)
+    waivers: int = 0
+    hours_apart: int = 1  # The time between uploads.
 
     def store(self, firm):
         """Returns once the database is as it would be two minutes later."""
+        tables = [{"joint": joint, "driver": "elbow", "breakpoints": ARM_6} for joint in self.joints]
+        joints = f"array{list(self.joints)}"
         psql(f"""
             insert into cell (integrator, customer, name)
             select '{firm.id}', 'Plant', place from generate_series(1, {self.cells}) place;
             insert into model (integrator, name, joints, tables)
-            select '{firm.id}', place, array['elbow', 'wrist'],
-              '[{{"joint": "wrist", "driver": "elbow", "breakpoints": {ARM_6}}}]'
+            select '{firm.id}', place, array['elbow'] || {joints}, '{json.dumps(tables)}'
             from generate_series(1, {self.cells}) place;
             insert into pose (integrator, cell_id, model_id, label, recorded_at, angles, flagged, margin)
-            select integrator, cell.id, model.id, 'P' || n, timestamptz '2026-01-01' + upload * interval '1 hour',
-              jsonb_build_object('elbow', 45000, 'wrist', 92500 * bad), bad = 1, 2500 * bad
+            select integrator, cell.id, model.id, 'P' || n,
+              timestamptz '2026-01-01' + upload * interval '{self.hours_apart} hours',
+              case bad when 1 then jsonb '{self.angles(92_500)}' else '{self.angles(0)}' end, bad = 1, 2500 * bad
             from cell join model using (integrator, name), generate_series(1, {self.uploads}) upload,
               generate_series(0, {self.points - 1}) n, cast(n % {self.bad_every} = 0 as int) bad
             where integrator = '{firm.id}' order by upload, name, n;
             insert into violation
-            select integrator, id, 'wrist', 92500, -75000, 90000, 2500 from pose
-            where integrator = '{firm.id}' and flagged""")
+            select integrator, id, joint, 92500, -75000, 90000, 2500 from pose, unnest({joints}) joint
+            where integrator = '{firm.id}' and flagged;
+            insert into decision
+              (integrator, pose_id, joint, point, angles_hash, number, action, reason, made_by, made_at)
+            select distinct on (cell_id, label) integrator, id, 'wrist', cell_id || '/' || model_id || '/' || label,
+              sha256(convert_to(angles::text, 'UTF8')), 1, 'waive', 'Accepted', 'ann', now()
+            from pose
+            where integrator = '{firm.id}' and flagged and substr(label, 2)::int < {self.waivers * self.bad_every}""")
         autovacuum(firm)
+
+    def angles(self, angle):
+        return json.dumps({"elbow": 45_000, **dict.fromkeys(self.joints, angle)})
 
 
 def select_one(query):
