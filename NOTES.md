@@ -53,4 +53,5 @@
 - In degrees, an angle or a margin is rounded to the nearest tenth, and a half away from zero. But a margin is at least 0.1, and an angle at least 0.1 past the shown limit that it broke (or broke by more). Each is rounded from its own millidegrees, so a margin can differ by 0.1 from the gap between the shown angle and limit.
 - An unknown query parameter is ignored, so `?joint=elbow` in place of `?filter=joint = "elbow"` returns every violation.
 - A page has at most 200 poses or violations, or 100 of anything else.
+- A search for poses with a few conditions on their violations, negated or not, takes about a second, and under 5, among up to 100,000 poses in 1 to 40 cells and models. That needs no upkeep of the database by hand.
 - Each server runs 3 of an integrator's searches and sheets at once, and 8 in all. The rest wait their turn. One that takes over 30 seconds, counting that wait, gets 504.

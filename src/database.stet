@@ -256,5 +256,23 @@ pub Migrations is db.Schema {
           primary key (integrator, id))
         """,
     ).ignorable(),
+    // Searches stall for an integrator whose few hundred poses are all news to the statistics, and
+    // for one whose cells and models are. Those two tables are small, and seldom change.
+    db.step("analyze_pose_sooner", "alter table pose set (autovacuum_analyze_threshold = 50)")
+      .ignorable(),
+    db.step(
+      "analyze_violation_sooner",
+      "alter table violation set (autovacuum_analyze_threshold = 50)",
+    ).ignorable(),
+    db.step("analyze_point_sooner", "alter table point set (autovacuum_analyze_threshold = 50)")
+      .ignorable(),
+    db.step(
+      "analyze_cell_always",
+      "alter table cell set (autovacuum_analyze_scale_factor = 0, autovacuum_analyze_threshold = 0)",
+    ).ignorable(),
+    db.step(
+      "analyze_model_always",
+      "alter table model set (autovacuum_analyze_scale_factor = 0, autovacuum_analyze_threshold = 0)",
+    ).ignorable(),
   ]
 }

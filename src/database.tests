@@ -139,8 +139,9 @@ test "a decision can't be changed or deleted" {
 }
 
 // If Postgres's statistics say that an integrator has no rows, it joins them by trying every pair.
-// So they can't wait for some share of a table to be new, unless only people add its rows.
-test "a table's statistics are due after a thousand new rows, however large it is" {
+// So they can't wait for some share of a searched table to be new, or for many rows. Decisions are
+// never joined, and an integrator may have just one cell and one model.
+test "a table's statistics are due after a few new rows, however large it is" {
   with_old_rows(() => {
     late = test_db.rows("""
       with setting as (
@@ -148,11 +149,13 @@ test "a table's statistics are due after a thousand new rows, however large it i
         from pg_class, pg_options_to_table(reloptions) where option_name like 'autovacuum_analyze%')
       select relname from pg_class join pg_attribute on attrelid = pg_class.oid
       where relkind = 'r' and attname = 'integrator'
-        and relname not in ('model', 'cell', 'saved_search', 'invitation', 'revoked_key')
+        and relname not in ('saved_search', 'invitation', 'revoked_key')
         and 2 > (
           select count(*) from setting where setting.oid = pg_class.oid
             and (name = 'autovacuum_analyze_scale_factor' and value = 0
-              or name = 'autovacuum_analyze_threshold' and value <= 1000))
+              or name = 'autovacuum_analyze_threshold' and value <= case
+                when relname in ('cell', 'model') then 0 when relname = 'decision' then 1000
+                else 50 end))
       order by relname
       """)
     expect late == []

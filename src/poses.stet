@@ -190,7 +190,7 @@ pub data Pose is Json, Row {
 }
 
 // The integrator's poses, with the names of their models and cells.
-pub fn named(colleague: Colleague) -> sql.Rows<Pose> {
+fn named(colleague: Colleague) -> sql.Rows<Pose> {
   """
     select pose.id, pose.model_id, model.name as model, pose.cell_id, cell.name as cell,
       cell.customer, pose.label, pose.recorded_at, pose.flagged, pose.margin, pose.superseded

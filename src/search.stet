@@ -6,6 +6,7 @@ import error
 import filters { Filter }
 import json { Json }
 import sql { Row }
+import system
 import server/db
 import server/db_query { Query, column }
 import server/http
@@ -35,11 +36,9 @@ pub fn results<T: Row + Owned>(colleague: Colleague, query: Query, paging: Pagin
   in_turn(colleague, () => db.snapshot(tx => {
     tune_planner(edit tx)
     page = query.page_in<T>(edit tx, paging.page())
-    Results {
-      items: page.items,
-      next: page.next,
-      total: row.required(tx.one(query.select_count())),
-    }
+    is_only_page = paging.page().after is none and page.next is none
+    total = if is_only_page { page.items.size } else { row.required(tx.one(query.select_count())) }
+    Results { items: page.items, next: page.next, total }
   }))
 }
 
@@ -64,10 +63,12 @@ pub fn in_turn<R>(colleague: Colleague, run: fn() -> R fails error.Error) -> R {
 
 // Postgres would otherwise compile each of a status's subqueries, which takes longer than running
 // them. And from a search's sixth run it might use a plan that ignores its values and its limit,
-// which can be thirty times slower.
+// which can be thirty times slower. The extra memory lets it hash the poses of some 800,000
+// violations for a `violations.any`, in place of looking up each pose's.
 pub fn tune_planner(edit tx: db.Tx) {
   _ = tx.one<Text>("""
     select set_config('jit', 'off', true) || set_config('plan_cache_mode', 'force_custom_plan', true)
+      || set_config('hash_mem_multiplier', '8', true)
     """)
 }
 
@@ -81,6 +82,22 @@ fn parse_sort(text: Str, if_blank: Str) -> List<filters.Sort> {
   filters.parse_sort(if text.is_blank() { if_blank } else { text })
 }
 
+const unlimited = db_query.Limits { max_terms: system.no_limit, max_depth: system.no_limit }
+
+// It's the filter as the client wrote it that's refused, or held to the limits on size.
+fn build(
+  table: Str,
+  written: Filter,
+  rewritten: Filter,
+  sort: [filters.Sort],
+  table_for: fn(take Text) -> db_query.Table,
+) -> Query {
+  from table_for
+
+  _ = db_query.build(table, written, sort, table_for)
+  db_query.build(table, rewritten, sort, table_for, limits: unlimited)
+}
+
 data Search is http.Query { filter: Text = "", sort: Text = "" }
 
 // ## Poses
@@ -88,7 +105,7 @@ data Search is http.Query { filter: Text = "", sort: Text = "" }
 fn search_poses(colleague: Colleague, search: Search, paging: Paging) -> Results<Pose> {
   (filter, sort) = (parse_filter(search.filter), parse_sort(search.sort, if_blank: "-recorded_at"))
   (of_poses, of_violations) = (pose_table(colleague), bare_violation_table(colleague))
-  query = db_query.build("poses", filter, sort, name => match name {
+  query = build("poses", filter, without_joins(filter), sort, name => match name {
     "poses" => of_poses
     "violations" => of_violations
     else => panic("no relation leads to another table")
@@ -97,11 +114,29 @@ fn search_poses(colleague: Colleague, search: Search, paging: Paging) -> Results
   results<Pose>(colleague, query, paging)
 }
 
+// Postgres turns a `violations.any` into a join unless it's under an `or`. It can't tell how many
+// violations have a status, and if it guesses too few, that join tries each of them with each pose.
+// Left as a subquery, it's run once and hashed, or else looks each pose up by its id. The `1 = 2`
+// is dropped after that's decided, so the rest of the filter still uses indexes.
+fn without_joins(take filter: Filter) -> Filter {
+  :any_of([:compare(:value(:int(1)), :equal, :value(:int(2))), filter])
+}
+
+data SearchedPose is Row { pose: status.Teaching, model: Text?, cell: Text?, customer: Text? }
+
 fn pose_table(colleague: Colleague) -> db_query.Table {
   from constants
 
+  // Every pose has a model and a cell. But with inner joins Postgres may read the poses a few at a
+  // time for each of those, and then doesn't think a subquery worth hashing.
+  named: sql.Rows<SearchedPose> = """
+    select pose.*, model.name as model, cell.name as cell, cell.customer
+    from {status.teachings(colleague)} pose
+    left join {colleague.models()} on model.id = pose.model_id
+    left join {colleague.cells()} on cell.id = pose.cell_id
+    """
   db_query.table(
-    poses.named(colleague),
+    named,
     fields: [
       column("id", :uuid),
       column("model_id", :uuid),

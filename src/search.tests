@@ -117,6 +117,27 @@ test "a search that can't be run is refused" {
   })
 }
 
+// `and` within `or` within `and`, and so on.
+fn nested(depth: Int, innermost: Str) -> Text {
+  var filter: Text = innermost
+  for i in 0..depth {
+    filter = "margin > 0 {if i % 2 == 0 { "or" } else { "and" }} ({filter})"
+  }
+
+  filter
+}
+
+test "a filter's size is counted as it was written" {
+  with_server(() => {
+    acme = firm_with_poses("acme")
+    (what, term) = (each("poses", "violations"), "margin = 1")
+    expect find(acme, what, List.filled(499, term).join(" or ")).status() == 200
+    expect find(acme, what, List.filled(500, term).join(" or ")).contains("more than 500")
+    expect find(acme, what, nested(50, term)).status() == 200
+    expect find(acme, what, nested(51, term)).status() == 400
+  })
+}
+
 test "searches that are sent at once all get their turn" {
   with_server(() => {
     firms = ["acme", "bolt", "cog", "dyn"].map(name => firm_with_poses(name))
