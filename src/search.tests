@@ -67,7 +67,7 @@ test "poses and violations are found by their time and their label" {
 
     cases: List<(Str, List<Int>)> = [
       ("recorded_at < 2027-02-01", [4]),
-      ("recorded_at = 2027-02-01", [3]),
+      ("recorded_at = 2027-02-01", [3, 2]),
       ("recorded_at > 2027-02-01T01:00:00+01:00", [2, 1]),
       ("recorded_at >= 2027-03-01T09:00:00Z and recorded_at < 2027-03-01T09:05:00Z", [1]),
       (`label = "P1"`, [4]),

@@ -1,0 +1,69 @@
+import csv
+import keys
+import server/scenarios { Reply }
+import ./scenes { Station, Taught, add_station, search_json, with_server }
+
+with scenarios, Keys, keys.KeyChecks = scenes.database_password()
+
+fn around_new_year() -> Station {
+  weld = add_station("acme")
+  for (label, at) in [
+    ("A", "2025-12-31T23:59:59Z"),
+    ("B", "2026-01-01T00:00:00Z"),
+    ("C", "2026-01-01T09:00:00Z"),
+    ("D", "2026-01-01T23:59:59.999Z"),
+    ("E", "2026-01-02T00:00:00Z"),
+  ] {
+    _ = weld.teach(Taught { label, at })
+  }
+
+  weld
+}
+
+fn page_labels(page: Reply) -> Text {
+  List.filled_by(page.int_at("total"), i => page.text_at("items.{i}.label")).sorted().join("")
+}
+
+fn sheet_labels(sheet: Reply) -> Text {
+  csv.rows(sheet.body, ',')[1..].map(cells => copy cells[8]).sorted().join("")
+}
+
+test "a date stands for its whole day in UTC, and a time for an instant" {
+  with_server(() => {
+    weld = around_new_year()
+    for (filter, labels) in [
+      ("recorded_at = 2026-01-01", "BCD"),
+      ("recorded_at != 2026-01-01", "AE"),
+      ("recorded_at < 2026-01-01", "A"),
+      ("recorded_at <= 2026-01-01", "ABCD"),
+      ("recorded_at > 2026-01-01", "E"),
+      ("recorded_at >= 2026-01-01", "BCDE"),
+      ("recorded_at in (2025-12-31, 2026-01-02)", "AE"),
+      ("recorded_at not in (2025-12-31, 2026-01-01T09:00:00Z)", "BDE"),
+      ("2026-01-01 >= recorded_at", "ABCD"),
+      ("recorded_at = 2026-01-01T00:00:00Z", "B"),
+      ("recorded_at <= 9999-12-31", "ABCDE"),
+      ("recorded_at > 9999-12-31", ""),
+      (
+        "recorded_at >= 2026-01-01T00:00:00-05:00 and recorded_at < 2026-01-02T00:00:00-05:00",
+        "CDE",
+      ),
+    ] {
+      expect page_labels(weld.find("poses", filter)) == labels
+      expect page_labels(weld.find("violations", filter)) == labels
+      expect sheet_labels(weld.find("violations.csv", filter)) == labels
+    }
+
+    expect page_labels(weld.find("poses", "violations.any(^recorded_at = 2026-01-01)")) == "BCD"
+  })
+}
+
+test "a saved search finds the whole day, and keeps its text" {
+  with_server(() => {
+    (weld, filter) = (around_new_year(), "recorded_at = 2026-01-01")
+    saved = weld.firm.admin.post("{weld.firm.path}/searches", search_json("new year", filter))
+    expect page_labels(weld.get("searches/{saved.text_at("id")}/violations")) == "BCD"
+    expect sheet_labels(weld.get("searches/{saved.text_at("id")}/violations.csv")) == "BCD"
+    expect weld.get("searches").text_at("items.0.filter") == filter
+  })
+}
