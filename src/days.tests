@@ -1,5 +1,6 @@
 import csv
 import keys
+import time
 import server/scenarios { Reply }
 import ./scenes { Station, Taught, add_station, search_json, with_server }
 
@@ -65,5 +66,33 @@ test "a saved search finds the whole day, and keeps its text" {
     expect page_labels(weld.get("searches/{saved.text_at("id")}/violations")) == "BCD"
     expect sheet_labels(weld.get("searches/{saved.text_at("id")}/violations.csv")) == "BCD"
     expect weld.get("searches").text_at("items.0.filter") == filter
+  })
+}
+
+// A pose can't be recorded in the year 0, and a filter that names it is refused.
+type Day = time.Date where it.year > 0
+
+test "each pose is before, on or after any date, according to its own day" (date: Day) {
+  set_time_limit(2m)
+  with_server(() => {
+    weld = add_station("acme")
+    var expected: List<Text> = ["", "", ""]
+    for i, (days, hour) in [
+      (-1, "23:59:59.999999"),
+      (0, "00:00:00"),
+      (0, "12:00:00"),
+      (0, "23:59:59.999999"),
+      (1, "00:00:00"),
+    ] {
+      own_day = date.plus_days(days) else continue
+      if own_day.year == 0 { continue }
+      _ = weld.teach(Taught { label: "{i}", at: "{own_day}T{hour}Z" })
+      expected[days + 1].add("{i}")
+    }
+
+    for i, (symbol, mirrored) in [("<", ">"), ("=", "="), (">", "<")] {
+      expect page_labels(weld.find("poses", "recorded_at {symbol} {date}")) == expected[i]
+      expect page_labels(weld.find("poses", "{date} {mirrored} recorded_at")) == expected[i]
+    }
   })
 }

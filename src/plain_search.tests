@@ -5,7 +5,8 @@ import time
 
 // ## What a search means
 
-pub type Value = null | flag(Bool) | number(Int) | text(Text) | id(Text) | time(Moment)
+// Only a filter has a `day`, which is written as 2027-02-01.
+pub type Value = null | flag(Bool) | number(Int) | text(Text) | id(Text) | time(Moment) | day(Text)
 pub type Row = Map<Text, Value>
 
 // A pose with its violations, or a violation with none.
@@ -19,9 +20,16 @@ fn Value.rank(self) -> Rank {
     :null => (true, 0, "")
     :flag(flag) => (false, if flag { 1 } else { 0 }, "")
     :number(number) => (false, number, "")
-    :text(text) | :id(text) => (false, 0, text)
+    :text(text) | :id(text) | :day(text) => (false, 0, text)
     :time(moment) => (false, moment.micros(), "")
   }
+}
+
+fn day_of(moment: Moment) -> Value { :day(time.format(moment).first_bytes(10)) }
+
+// A time that's compared with a day counts as its own day in UTC.
+fn Value.rank_beside(self, other: Value) -> Rank {
+  if self is :time(moment) and other is :day(_) { day_of(moment).rank() } else { @rank() }
 }
 
 table Operator | symbol: Str {
@@ -36,7 +44,7 @@ table Operator | symbol: Str {
 }
 
 fn Operator.holds(self, left: Value, right: Value) -> Bool {
-  (a, b) = (left.rank(), right.rank())
+  (a, b) = (left.rank_beside(right), right.rank_beside(left))
   if left is :null or right is :null {
     return self == if a == b { Operator.equal } else { :unequal }
   }
@@ -56,6 +64,7 @@ fn Operator.holds(self, left: Value, right: Value) -> Bool {
 pub type Filter =
   | everything
   | compare(Text, Operator, Value)
+  | value_first(Value, Operator, Text)
   | one_of(Text, List<Value>)
   | opposite(Filter)
   | both(Filter, Filter)
@@ -66,7 +75,8 @@ pub fn Filter.matches(self, item: Item) -> Bool {
   match self {
     :everything => true
     :compare(field, operator, value) => operator.holds(item.fields[field], value)
-    :one_of(field, values) => values.has(item.fields[field])
+    :value_first(value, operator, field) => operator.holds(value, item.fields[field])
+    :one_of(field, values) => values.any(value => Operator.equal.holds(item.fields[field], value))
     :opposite(inner) => not inner.matches(item)
     :both(a, b) => a.matches(item) and b.matches(item)
     :either(a, b) => a.matches(item) or b.matches(item)
@@ -104,6 +114,7 @@ fn Value.written(self) -> Text {
     :number(number) => "{number}"
     :text(text) | :id(text) => `"` + text.replace(`\`, `\\`).replace(`"`, `\"`) + `"`
     :time(moment) => time.format(moment)
+    :day(text) => text
   }
 }
 
@@ -111,6 +122,7 @@ pub fn Filter.written(self) -> Text {
   match self {
     :everything => "true"
     :compare(field, operator, value) => "{field} {operator.symbol} {value.written()}"
+    :value_first(value, operator, field) => "{value.written()} {operator.symbol} {field}"
     :one_of(field, values) => "{field} in ({values.map(value => value.written()).join(", ")})"
     :opposite(inner) => "not ({inner.written()})"
     :both(a, b) => "({a.written()} and {b.written()})"
@@ -143,8 +155,18 @@ pub fn draw_filter(edit rng: Rng, items: [Item], depth: Int) -> Filter {
 }
 
 fn draw_comparison(edit rng: Rng, items: [Item]) -> Filter {
-  field = pick(edit rng, items[0].fields.keys())
-  values = items.map(item => copy item.fields[field])
+  fields = items[0].fields.keys()
+  field: Text = if fields.has("recorded_at") and rng.chance(0.15) {
+    "recorded_at"
+  } else {
+    pick(edit rng, fields)
+  }
+
+  values = items.map(item => match item.fields[field] {
+    :time(moment) if rng.chance(0.5) => day_of(moment)
+    else => copy item.fields[field]
+  })
+
   (value, other) = (pick(edit rng, values), pick(edit rng, values))
   if value is not :null and other is not :null and rng.chance(0.15) {
     return :one_of(field, [value, other])
@@ -159,7 +181,8 @@ fn draw_comparison(edit rng: Rng, items: [Item]) -> Filter {
       part = chars[from..rng.between(from + 1, chars.size)].map(char => "{char}").join("")
       :compare(field, pick(edit rng, Operator.all[6..]), :text(part))
     }
-    :text(_) | :number(_) | :time(_) => :compare(field, ordering, value)
+    :number(_) | :time(_) | :day(_) if rng.chance(0.3) => :value_first(value, ordering, field)
+    :text(_) | :number(_) | :time(_) | :day(_) => :compare(field, ordering, value)
   }
 }
 
