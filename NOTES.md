@@ -17,6 +17,7 @@
 11. One integrator's poses and decisions never show in another's answers or affect them.
 12. A sheet in degrees has the same violations, in the same order, as that sheet in millidegrees.
 13. Asking for degrees changes nothing that's stored, and no other answer.
+14. For any date, each pose matches exactly one of `<`, `=` and `>`, according to its own day in UTC.
 
 ## Other rules
 - Angles and limits are within ±1,000,000,000 millidegrees. A joint that's exactly on its limit is within it.
@@ -46,6 +47,7 @@
 - An invitation works once, for whoever has its code, for a week, and only while its sender is an admin.
 - An integrator's last admin can't be removed or demoted (409).
 - A cell's key goes on working after its maker leaves. Revoking a key that the named cell doesn't have gets the same 404 whether it's another cell's, another integrator's, already revoked or unknown.
+- A date in a filter is in the years 1 to 9999. It only stands for a whole day beside `recorded_at`, and is midnight if it's compared with a time that's written out.
 - Saved searches are shared: anyone at the integrator may run or delete them. One that couldn't be run isn't saved.
 - A sheet always has the worst matches first, whatever order its saved search has. Text that a spreadsheet would run as a formula, or change as a number, gets a ' before it. Text that looks like a date or a time, such as `MAR12`, `DEC-1` or `10 AM`, is written as it is.
 - A sheet's `unit` is "millidegrees", as it is if it's left out, or "degrees". Any other, even an empty one, gets 400. Filters, models, poses and JSON replies are always in millidegrees.

@@ -16,6 +16,7 @@ import server/row_ids { Id }
 import server/slots
 import server/verbs { Verbs }
 import ./access { Cells, Colleague, Models, Poses }
+import ./days
 import ./poses { Pose }
 import ./status { Status }
 
@@ -88,14 +89,22 @@ const unlimited = db_query.Limits { max_terms: system.no_limit, max_depth: syste
 fn build(
   table: Str,
   written: Filter,
-  rewritten: Filter,
   sort: [filters.Sort],
   table_for: fn(take Text) -> db_query.Table,
 ) -> Query {
   from table_for
 
   _ = db_query.build(table, written, sort, table_for)
+  rewritten = without_joins(days.as_whole_days(written))
   db_query.build(table, rewritten, sort, table_for, limits: unlimited)
+}
+
+// Postgres turns a `violations.any` into a join unless it's under an `or`. It can't tell how many
+// violations have a status, and if it guesses too few, that join tries each of them with each pose.
+// Left as a subquery, it's run once and hashed, or else looks each pose up by its id. The `1 = 2`
+// is dropped after that's decided, so the rest of the filter still uses indexes.
+fn without_joins(take filter: Filter) -> Filter {
+  :any_of([:compare(:value(:int(1)), :equal, :value(:int(2))), filter])
 }
 
 data Search is http.Query { filter: Text = "", sort: Text = "" }
@@ -105,21 +114,13 @@ data Search is http.Query { filter: Text = "", sort: Text = "" }
 fn search_poses(colleague: Colleague, search: Search, paging: Paging) -> Results<Pose> {
   (filter, sort) = (parse_filter(search.filter), parse_sort(search.sort, if_blank: "-recorded_at"))
   (of_poses, of_violations) = (pose_table(colleague), bare_violation_table(colleague))
-  query = build("poses", filter, without_joins(filter), sort, name => match name {
+  query = build("poses", filter, sort, name => match name {
     "poses" => of_poses
     "violations" => of_violations
     else => panic("no relation leads to another table")
   })
 
   results<Pose>(colleague, query, paging)
-}
-
-// Postgres turns a `violations.any` into a join unless it's under an `or`. It can't tell how many
-// violations have a status, and if it guesses too few, that join tries each of them with each pose.
-// Left as a subquery, it's run once and hashed, or else looks each pose up by its id. The `1 = 2`
-// is dropped after that's decided, so the rest of the filter still uses indexes.
-fn without_joins(take filter: Filter) -> Filter {
-  :any_of([:compare(:value(:int(1)), :equal, :value(:int(2))), filter])
 }
 
 data SearchedPose is Row { pose: status.Teaching, model: Text?, cell: Text?, customer: Text? }
@@ -213,7 +214,7 @@ pub fn violation_query(colleague: Colleague, filter: Str, sort: Str) -> Query {
 
   order = parse_sort(sort, if_blank: "-margin")
   findings = finding_table(colleague)
-  db_query.build("findings", parse_filter(filter), order, _ => findings)
+  build("findings", parse_filter(filter), order, _ => findings)
 }
 
 fn finding_table(colleague: Colleague) -> db_query.Table {

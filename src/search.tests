@@ -130,7 +130,7 @@ fn nested(depth: Int, innermost: Str) -> Text {
 test "a filter's size is counted as it was written" {
   with_server(() => {
     acme = firm_with_poses("acme")
-    (what, term) = (each("poses", "violations"), "margin = 1")
+    (what, term) = (each("poses", "violations"), each("margin = 1", "recorded_at = 2027-03-01"))
     expect find(acme, what, List.filled(499, term).join(" or ")).status() == 200
     expect find(acme, what, List.filled(500, term).join(" or ")).contains("more than 500")
     expect find(acme, what, nested(50, term)).status() == 200
