@@ -130,6 +130,22 @@ test "a sheet in degrees never widens a range, or hides a slight violation" {
   })
 }
 
+test "a margin in degrees is rounded up" {
+  with_server(() => {
+    weld = add_station("acme")
+    for (elbow, wrist, row) in [
+      (45_000, 90_020, "0.1,wrist,90.1,-75.0,90.0"),
+      (45_000, 92_500, "2.5,wrist,92.5,-75.0,90.0"),
+      (45_000, 92_510, "2.6,wrist,92.5,-75.0,90.0"),
+      (45_200, 92_500, "2.7,wrist,92.5,-74.8,89.8"),
+      (45_140, -80_000, "5.2,wrist,-80.0,-74.8,89.9"),
+    ] {
+      _ = weld.teach(Taught { elbow, wrist })
+      expect beginnings(weld.get(in_degrees_path))[0] == "{row},arm-6"
+    }
+  })
+}
+
 test "a sheet in degrees is filtered, sorted and cut short in millidegrees" {
   with_server(() => {
     weld = add_station("acme")
