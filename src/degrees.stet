@@ -46,6 +46,11 @@ pub fn round_overrun(margin: Int, angle: Angle, allowed: Range) -> Overrun {
   claim result.margin > 0 and not (result.lower <= result.angle <= result.upper)
   claim -100 < exactly(result.angle) - angle < 100
 
+  // Backing off by the margin that's shown clears the limit, and a tenth less wouldn't.
+  claim angle - exactly(result.margin) <= allowed.upper
+  claim angle + exactly(result.margin) >= allowed.lower
+  claim exactly(result.margin) - 100 < margin
+
   (lower, upper) = (to_degrees(allowed.lower, :ceiling), to_degrees(allowed.upper, :floor))
   nearest = to_degrees(angle, :half_up)
   is_above = angle - allowed.upper == margin
