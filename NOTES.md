@@ -1,7 +1,7 @@
 # Notes
 
 ## Open questions
-- **Which way does a sheet in degrees round?** The ticket only says "to a tenth". Rounding everything to the nearest would break rules 3 and 4: an upper limit of 89960 would show as 90.0, which is flagged if it's taught, and a wrist at 90020 with a limit of 90000 would show as on its limit, with a margin of 0.0. So limits are rounded inwards, and angles and margins to the nearest unless that would hide the violation. A margin can then look up to 0.049° milder than it is. The alternative is to round every margin up and every angle outwards, so that 92510 shows as 92.6.
+None.
 
 ## Rules that must always hold
 1. A model is refused unless each table's driving angles strictly increase and every lower limit is at most its upper limit.
@@ -18,6 +18,7 @@
 12. A sheet in degrees has the same violations, in the same order, as that sheet in millidegrees.
 13. Asking for degrees changes nothing that's stored, and no other answer.
 14. For any date, each pose matches exactly one of `<`, `=` and `>`, according to its own day in UTC.
+15. A sheet never shows a margin that's smaller than the real one, or a tenth of a degree or more larger.
 
 ## Other rules
 - Angles and limits are within ±1,000,000,000 millidegrees. A joint that's exactly on its limit is within it.
@@ -52,7 +53,7 @@
 - A sheet always has the worst matches first, whatever order its saved search has. Text that a spreadsheet would run as a formula, or change as a number, gets a ' before it. Text that looks like a date or a time, such as `MAR12`, `DEC-1` or `10 AM`, is written as it is.
 - A sheet's `unit` is "millidegrees", as it is if it's left out, or "degrees". Any other, even an empty one, gets 400. Filters, models, poses and JSON replies are always in millidegrees.
 - In degrees, a lower limit is rounded up to a tenth and an upper limit down. So a range with no whole tenth in it shows as empty, with its lower limit above its upper.
-- In degrees, an angle or a margin is rounded to the nearest tenth, and a half away from zero. But a margin is at least 0.1, and an angle at least 0.1 past the shown limit that it broke (or broke by more). Each is rounded from its own millidegrees, so a margin can differ by 0.1 from the gap between the shown angle and limit.
+- In degrees, a margin is rounded up to a tenth. An angle is rounded to the nearest, and a half away from zero, but is at least 0.1 past the shown limit that it broke (or broke by more). Each is rounded from its own millidegrees, so a margin can differ by 0.1 from the gap between the shown angle and limit.
 - An unknown query parameter is ignored, so `?joint=elbow` in place of `?filter=joint = "elbow"` returns every violation.
 - A page has at most 200 poses or violations, or 100 of anything else.
 - A search for poses with a few conditions on their violations, negated or not, takes about a second, and under 5, among up to 100,000 poses in 1 to 40 cells and models. That needs no upkeep of the database by hand.

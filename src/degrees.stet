@@ -17,7 +17,8 @@ spec fn is_nearest(shown: Degrees, millidegrees: Int) -> Bool {
   if millidegrees >= 0 { -50 < error <= 50 } else { -50 <= error < 50 }
 }
 
-// Rounding everything to the nearest tenth could widen the range, or put the angle inside it.
+// Rounding everything to the nearest tenth could widen the range, put the angle inside it, or
+// understate the margin.
 pub fn round_overrun(margin: Int, angle: Angle, allowed: Range) -> Overrun {
   require margin > 0 and margin == max(allowed.lower - angle, angle - allowed.upper)
 
@@ -25,8 +26,10 @@ pub fn round_overrun(margin: Int, angle: Angle, allowed: Range) -> Overrun {
   claim 0 <= exactly(result.lower) - allowed.lower < 100
   claim 0 <= allowed.upper - exactly(result.upper) < 100
 
-  // The others are rounded to the nearest tenth, unless that would hide the violation.
-  claim if margin < 50 { result.margin == 0.1 } else { is_nearest(result.margin, margin) }
+  // The margin is rounded up.
+  claim 0 <= exactly(result.margin) - margin < 100
+
+  // The angle is rounded to the nearest tenth, unless that would hide the violation.
   claim every nearest: Degrees {
     if is_nearest(nearest, angle) {
       if angle - allowed.upper == margin {
@@ -46,16 +49,15 @@ pub fn round_overrun(margin: Int, angle: Angle, allowed: Range) -> Overrun {
   claim result.margin > 0 and not (result.lower <= result.angle <= result.upper)
   claim -100 < exactly(result.angle) - angle < 100
 
-  // Backing off by the margin that's shown clears the limit, and a tenth less wouldn't.
+  // Backing off by the margin that's shown clears the limit.
   claim angle - exactly(result.margin) <= allowed.upper
   claim angle + exactly(result.margin) >= allowed.lower
-  claim exactly(result.margin) - 100 < margin
 
   (lower, upper) = (to_degrees(allowed.lower, :ceiling), to_degrees(allowed.upper, :floor))
   nearest = to_degrees(angle, :half_up)
   is_above = angle - allowed.upper == margin
   Overrun {
-    margin: max(to_degrees(margin, :half_up), tenth),
+    margin: to_degrees(margin, :ceiling),
     angle: if is_above { max(nearest, upper + tenth) } else { min(nearest, lower - tenth) },
     lower,
     upper,

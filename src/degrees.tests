@@ -4,17 +4,18 @@ fn shown(angle: Angle, lower: Angle, upper: Angle) -> Text {
   "{row.margin} {row.angle} {row.lower} {row.upper}"
 }
 
-test "an angle and a margin go to the nearest tenth, and a half away from zero" {
+test "an angle goes to the nearest tenth, a half away from zero, and a margin goes up" {
   expect shown(92_500, -75_000, 90_000) == "2.5 92.5 -75.0 90.0"
-  expect shown(92_549, -75_000, 90_000) == "2.5 92.5 -75.0 90.0"
+  expect shown(92_549, -75_000, 90_000) == "2.6 92.5 -75.0 90.0"
   expect shown(92_450, -75_000, 90_000) == "2.5 92.5 -75.0 90.0"
-  expect shown(each(-77_549, -77_450), -75_000, 90_000) == "2.5 -77.5 -75.0 90.0"
+  expect shown(-77_549, -75_000, 90_000) == "2.6 -77.5 -75.0 90.0"
+  expect shown(-77_450, -75_000, 90_000) == "2.5 -77.5 -75.0 90.0"
 }
 
 test "limits are rounded inwards, whatever their signs" {
-  expect shown(95_000, -74_960, 89_960) == "5.0 95.0 -74.9 89.9"
-  expect shown(0, 1_001, 2_099) == "1.0 0.0 1.1 2.0"
-  expect shown(0, -2_099, -1_001) == "1.0 0.0 -2.0 -1.1"
+  expect shown(95_000, -74_960, 89_960) == "5.1 95.0 -74.9 89.9"
+  expect shown(0, 1_001, 2_099) == "1.1 0.0 1.1 2.0"
+  expect shown(0, -2_099, -1_001) == "1.1 0.0 -2.0 -1.1"
 }
 
 test "the slightest violation still looks like one" {
@@ -24,8 +25,8 @@ test "the slightest violation still looks like one" {
 }
 
 test "there's no -0.0" {
-  expect shown(-40, 500, 900) == "0.5 0.0 0.5 0.9"
-  expect shown(-500, -99, 99) == "0.4 -0.5 0.0 0.0"
+  expect shown(-40, 500, 900) == "0.6 0.0 0.5 0.9"
+  expect shown(-500, -99, 99) == "0.5 -0.5 0.0 0.0"
 }
 
 test "a range with no whole tenth is empty, and the angle is past the limit that it broke most" {

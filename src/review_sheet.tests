@@ -208,7 +208,7 @@ test "asking for degrees changes no other answer" {
     ]
     earlier = paths.map(path => weld.get(path).body)
     for sheet in [in_degrees_path, "{saved}?unit=degrees"] {
-      expect beginnings(weld.get(sheet)) == ["2.6,wrist,92.5,-74.8,89.9,arm-6"]
+      expect beginnings(weld.get(sheet)) == ["2.7,wrist,92.5,-74.8,89.9,arm-6"]
     }
 
     expect paths.map(path => weld.get(path).body) == earlier

@@ -14,12 +14,12 @@ def in_degrees(row):
     tenth = Decimal("0.1")
     exact = {name: Decimal(row[name]) / 1000 for name in ["margin", "angle", "lower", "upper"]}
     lower, upper = exact["lower"].quantize(tenth, ROUND_CEILING), exact["upper"].quantize(tenth, ROUND_FLOOR)
-    angle, margin = (exact[name].quantize(tenth, ROUND_HALF_UP) for name in ["angle", "margin"])
+    angle, margin = exact["angle"].quantize(tenth, ROUND_HALF_UP), exact["margin"].quantize(tenth, ROUND_CEILING)
     if exact["angle"] - exact["upper"] >= exact["lower"] - exact["angle"]:
         angle = max(angle, upper + tenth)
     else:
         angle = min(angle, lower - tenth)
-    shown = {"margin": max(margin, tenth), "angle": angle, "lower": lower, "upper": upper}
+    shown = {"margin": margin, "angle": angle, "lower": lower, "upper": upper}
     # Adding 0 turns -0.0 into 0.0.
     return [(f"{name}_deg", str(shown[name] + 0)) if name in shown else (name, row[name]) for name in row]
 
