@@ -3,6 +3,7 @@ import filters { Comparison, Filter, Operand, Value }
 import time { Date }
 
 // Rewrites each comparison of a field with a date. Only a time can be compared with one.
+// allow(may-not-terminate): it walks a filter, which the parser keeps to 100 levels.
 pub fn as_whole_days(filter: Filter) -> Filter {
   match filter {
     :all_of(parts) => :all_of(parts.map(as_whole_days))
@@ -13,8 +14,12 @@ pub fn as_whole_days(filter: Filter) -> Filter {
       compare_with_day(:field(name), comparison, day)
     :compare(:value(:date(day)), comparison, :field(name)) =>
       compare_with_day(:field(name), mirrored(comparison), day)
-    :one_of(:field(name), values) if values.any(value => value is :date(_)) =>
-      :any_of(values.map(value => as_whole_days(:compare(:field(name), :equal, :value(value)))))
+    :one_of(:field(name), values) if values.any(value => value is :date(_)) => :any_of(
+      values.map(value => match value {
+        :date(day) => compare_with_day(:field(name), :equal, day)
+        else => :compare(:field(name), :equal, :value(value))
+      })
+    )
     else => filter
   }
 }
