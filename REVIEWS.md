@@ -1,4 +1,5 @@
 # Reviews
+The three bugs below have since been fixed, as have revoking a key under the wrong cell and what a date in a filter means.
 
 ## 2027-01-07, second review, at 3ae50d2
 I looked where the review below didn't, mainly at an integrator with many cells and models, and found two bugs. Both are searches that time out. That review's bug is still open. I used `stet run` on Postgres 15, sent every pose through the API, and waited over a minute for autovacuum before each timing.
