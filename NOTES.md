@@ -1,24 +1,17 @@
 # Notes
 
-## Open questions
-None.
-
 ## Rules that must always hold
 1. A model is refused unless each table's driving angles strictly increase and every lower limit is at most its upper limit.
-2. At a breakpoint the limit is exactly the table's value.
-3. Between breakpoints a limit lies between its neighbours' values, and rounding only ever narrows the range.
-4. A pose is flagged exactly when some joint is outside the range worked out from that pose's own angles. Its margin is its worst violation's, and no joint has two.
-5. An integrator sees only its own customers' cells. Its counts, pages, sheets and refusals never reflect another integrator's poses.
-6. A controller's key submits poses for its own cell and does nothing else, and submits none once a revocation of it has succeeded. A refused revocation changes nothing, and tells nothing of another integrator's keys.
-7. A pose that was accepted is kept with all of its violations, and a retry under the same idempotency key doesn't record it twice.
-8. Slow searches never keep a pose waiting for a connection, and one integrator's never keep another's waiting for a turn.
-9. A violation is open unless its own point has been taught later, or a person's waiver of that joint at those very angles still stands.
-10. No later teaching or decision changes a pose's flag, margin or recorded violations, and no decision is lost or altered.
-11. One integrator's poses and decisions never show in another's answers or affect them.
-12. A sheet in degrees has the same violations, in the same order, as that sheet in millidegrees.
-13. Asking for degrees changes nothing that's stored, and no other answer.
-14. For any date, each pose matches exactly one of `<`, `=` and `>`, according to its own day in UTC.
-15. A sheet never shows a margin that's smaller than the real one, or a tenth of a degree or more larger.
+2. At a breakpoint a limit is exactly the table's value. Between breakpoints it lies between its neighbours' values, and rounding only ever narrows the range.
+3. A pose is flagged exactly when some joint is outside the range worked out from that pose's own angles. Its margin is its worst violation's, and no joint has two.
+4. A pose that was accepted is kept with its flag, its margin and all of its violations, and no later teaching or decision changes them.
+5. A retry under the same idempotency key doesn't record a pose twice.
+6. A violation is open unless its own point has been taught later, or a person's waiver of that joint at those very angles still stands. No decision is lost or altered.
+7. An integrator sees only its own customers' cells. Another integrator's poses and decisions never show in its answers or affect them, and that includes counts, pages, sheets and refusals.
+8. A controller's key submits poses for its own cell and does nothing else, and submits none once a revocation of it has succeeded. A refused revocation changes nothing, and tells nothing of another integrator's keys.
+9. Slow searches never keep a pose waiting for a connection, and one integrator's never keep another's waiting for a turn.
+10. For any date, each pose matches exactly one of `<`, `=` and `>`, according to its own day in UTC.
+11. A sheet in degrees has the same violations, in the same order, as that sheet in millidegrees. It never shows a margin that's smaller than the real one, or a tenth of a degree or more larger.
 
 ## Other rules
 - Angles and limits are within ±1,000,000,000 millidegrees. A joint that's exactly on its limit is within it.
