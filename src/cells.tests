@@ -1,6 +1,6 @@
 import keys
 import server/scenarios { as_user }
-import ./scenes { add_firm, key_json, pose_json, with_server }
+import ./scenes { add_firm, add_station, key_json, pose_json, with_server }
 
 with scenarios, Keys, keys.KeyChecks = scenes.database_password()
 
@@ -82,6 +82,19 @@ test "revoking a key under the wrong cell, or again, gets 404" {
     expect two.submit(model, 45_000, 92_500).status() == 401
     expect acme.admin.delete(two.key_path).status() == 404
     expect one.submit(model, 45_000, 92_500).status() == 201
+  })
+}
+
+test "a revocation only succeeds again under its own idempotency key" {
+  with_server(() => {
+    weld = add_station("acme")
+    (admin, path) = (weld.firm.admin, weld.controller.key_path)
+    for (key, status) in [("R1", 204), ("R1", 204), ("R2", 404)] {
+      expect admin.with_header("idempotency-key", key).delete(path).status() == status
+    }
+
+    expect admin.delete(path).status() == 404
+    expect weld.controller.submit(weld.model, 45_000, 0).status() == 401
   })
 }
 

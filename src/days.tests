@@ -59,6 +59,18 @@ test "a date stands for its whole day in UTC, and a time for an instant" {
   })
 }
 
+test "a date is midnight beside a written time, and a misplaced or impossible one is refused" {
+  with_server(() => {
+    weld = add_station("acme")
+    _ = weld.teach(Taught { at: none })
+    expect weld.find("violations", "2026-01-01 = 2026-01-01T00:00:00Z").int_at("total") == 1
+    expect weld.find("violations", "2026-01-01 = 2026-01-01T09:00:00Z").int_at("total") == 0
+    for filter in ["margin = 2026-01-01", "recorded_at = 2026-02-30"] {
+      expect weld.find("violations", filter).status() == 400
+    }
+  })
+}
+
 test "a saved search finds the whole day, and keeps its text" {
   with_server(() => {
     (weld, filter) = (around_new_year(), "recorded_at = 2026-01-01")

@@ -43,6 +43,17 @@ test "a name can't run as a formula, and a negative angle stays a number" {
   })
 }
 
+test "a label that looks like a date isn't marked, but a formula inside one is" {
+  with_server(() => {
+    weld = add_station("acme")
+    _ = weld.teach(Taught { label: "MAR12", wrist: 93_000 })
+    _ = weld.teach(Taught { label: "a,+b" })
+    for unit in ["millidegrees", "degrees"] {
+      expect labels(weld.get("violations.csv?unit={unit}")) == "MAR12 a,'+b"
+    }
+  })
+}
+
 test "a sheet ends with each violation's status, and can have just the open ones" {
   with_server(() => {
     weld = add_station("acme")
@@ -190,6 +201,7 @@ test "only sheets have a unit, and they refuse any but the two" {
     _ = weld.teach(Taught { wrist: 92_500 })
     expect margins(weld.get("violations?unit=degrees")) == [2_500]
     expect margins(weld.get("violations?unit=radians")) == [2_500]
+    expect first_column(weld.get("violations.csv?units=degrees")) == "margin 2500"
   })
 }
 

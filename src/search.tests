@@ -1,7 +1,10 @@
 import keys
 import tasks
 import server/scenarios { Reply }
-import ./scenes { Firm, add_firm, firm_with_poses, margins, pose_json, with_field, with_server }
+import ./scenes {
+  Firm, Station, Taught, add_firm, add_station, firm_with_poses, margins, pose_json, with_field,
+  with_server,
+}
 
 with scenarios, Keys, keys.KeyChecks = scenes.database_password()
 
@@ -99,6 +102,61 @@ test "pages have each match once, even where the sort order ties" {
 
       expect seen.sorted() == expected
     }
+  })
+}
+
+test "the last page has no `next`, even if it's full" {
+  with_server(() => {
+    weld = add_station("acme")
+    for label in ["P1", "P2", "P3"] { _ = weld.teach(Taught { label }) }
+    for what in ["poses", "violations"] {
+      first = weld.get("{what}?limit=2")
+      expect first.int_at("items.size") == 2 and first.int_at("total") == 3
+      rest = "limit=2&after={first.text_at("next")}"
+      for (query, size) in [(rest[..], 1), ("limit=3", 3), ("limit=4", 3)] {
+        page = weld.get("{what}?{query}")
+        expect page.int_at("items.size") == size and page.int_at("total") == 3
+        expect not page.contains(`"next"`)
+      }
+    }
+  })
+}
+
+test "poses, their violations and listed violations each have fields of their own" {
+  with_server(() => {
+    weld = add_station("acme")
+    _ = weld.teach(Taught { label: "P1", at: none })
+    expect weld.find("poses", `violations.any(^label = "P1")`).int_at("total") == 1
+    for filter in [
+      `violations.any(label = "P1")`,
+      `violations.any(cell = "weld-1")`,
+      `joint = "wrist"`,
+      `point = "x"`,
+    ] {
+      expect weld.find("poses", filter).status() == 400
+    }
+
+    expect weld.find("violations", "not superseded").int_at("total") == 1
+    expect weld.find("violations", "flagged").status() == 400
+  })
+}
+
+test "a misspelled status finds nothing, and a misspelled parameter is ignored" {
+  with_server(() => {
+    weld = add_station("acme")
+    _ = weld.teach(Taught { label: "P1", at: none })
+    expect weld.find("violations", `status = "Open"`).int_at("total") == 0
+    expect weld.get("violations?status=waived").int_at("total") == 1
+  })
+}
+
+test "`contains` only ignores the case of ASCII letters" {
+  with_server(() => {
+    weld = add_station("acme")
+    skoda = Station { ..copy weld, controller: weld.firm.add_controller("ŠKODA", "weld-1") }
+    for label in ["MAR12", "a,+b"] { _ = skoda.teach(Taught { label, at: none }) }
+    expect skoda.find("violations", `customer contains "Škoda"`).int_at("total") == 2
+    expect skoda.find("violations", `customer contains "škoda"`).int_at("total") == 0
   })
 }
 

@@ -59,6 +59,17 @@ test "only a later teaching of its own point supersedes a pose" {
   })
 }
 
+test "a pose from a controller whose clock was reset is superseded as it arrives" {
+  with_server(() => {
+    weld = add_station("acme")
+    _ = weld.teach(Taught { at: none, wrist: 0 })
+    _ = weld.teach(Taught { at: "1970-01-01T00:00:10Z" })
+    expect weld.find("violations", `status = "open"`).int_at("total") == 0
+    expect weld.find("violations", `status = "superseded"`).int_at("total") == 1
+    expect weld.find("poses", "flagged").int_at("total") == 1
+  })
+}
+
 test "a pose with no label is a point by itself" {
   with_server(() => {
     weld = add_station("acme")
@@ -98,5 +109,20 @@ test "a retry isn't a new teaching" {
     wait(1s)
     expect weld.controller.post_under("P1", body).body == receipt.body
     expect is_superseded(weld, receipt.text_at("id"))
+  })
+}
+
+test "a pose that's taught again under its old idempotency key is taken for a retry" {
+  with_server(() => {
+    weld = add_station("acme")
+    (bad, good) = (Taught { at: none }, Taught { at: none, wrist: 0 })
+    replies = [("1", copy bad), ("2", good), ("1", bad)].map(((key, pose)) => {
+      wait(1s)
+      weld.controller.post_under(key, pose.body(weld.model))
+    })
+
+    expect replies.all(reply => reply.status() == 201) and replies[2].body == replies[0].body
+    expect weld.get("poses").int_at("total") == 2
+    expect weld.find("violations", `status = "open"`).int_at("total") == 0
   })
 }
