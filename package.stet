@@ -9,3 +9,6 @@ limits src/main.stet
   only src/access may use server/tables, http.owner_for, owned.owner_by_row_in, members_sql.member_names
   only src/access may use api_keys_sql.device_key_rights, api_keys_sql.list_device_keys, api_keys_sql.revoke_device_keys
   nobody may use db.unchecked
+
+  // So that no search misses its turn or its tuning.
+  only src/search_runner may use db_query.Query.page_in, db_query.Query.select_count

@@ -1,7 +1,6 @@
 // The worst violations that a search finds, as a sheet for a review meeting.
 import csv { Csv }
 import tasks
-import server/db
 import server/http { Response }
 import server/row_ids { Id }
 import server/sheets
@@ -11,10 +10,11 @@ import ./degrees { Degrees }
 import ./limits { Range }
 import ./saved_searches
 import ./search { Finding }
+import ./search_runner
 import ./status { Status }
 
 pub fn add_routes(edit router: http.Router<Text>) {
-  router.with(search.waits_its_turn, group => {
+  router.with(search_runner.waits_its_turn, group => {
     group.read("GET /integrators/:integrator/violations.csv", by_filter)
     group.read("GET /integrators/:integrator/searches/:id/violations.csv", by_saved_search)
   })
@@ -40,16 +40,10 @@ fn by_saved_search(colleague: Colleague, id: Id<Searches>, layout: Layout) -> Re
 
 fn download(colleague: Colleague, filter: Str, layout: Layout) -> Response {
   query = search.violation_query(colleague, filter, sort: "-margin")
-  worst = search.in_turn(colleague, () => {
-    db.snapshot(tx => {
-      search.tune_planner(edit tx)
-      query.page_in<Finding>(edit tx, db.PageRequest { limit: layout.limit })
-    })
-  })
-
+  worst = search_runner.first_rows<Finding>(colleague, query, layout.limit)
   match layout.unit {
-    :millidegrees => sheet_of(worst.items, finding => finding)
-    :degrees => sheet_of(worst.items, in_degrees)
+    :millidegrees => sheet_of(worst, finding => finding)
+    :degrees => sheet_of(worst, in_degrees)
   }
 }
 
@@ -59,7 +53,7 @@ fn sheet_of<R: Csv>(take findings: List<Finding>, as_row: fn(take Finding) -> R)
   sheet.write_header<R>()
   for finding in take findings {
     // The largest sheet takes longer to write than a request may compute without a pause.
-    if not tasks.yield_now() { fail search.too_slow() }
+    if not tasks.yield_now() { fail search_runner.too_slow() }
 
     sheet.write_record(as_row(finding)) catch _ { panic("each of a finding's fields fits a cell") }
   }

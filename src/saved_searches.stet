@@ -10,13 +10,14 @@ import server/verbs { Verbs }
 import ./access { Colleague, Searches }
 import ./names { Name }
 import ./refusals
-import ./search { Finding, Paging, Results }
+import ./search { Finding }
+import ./search_runner { Paging, Results }
 
 pub fn add_routes(edit router: http.Router<Text>) {
   router.change("POST /integrators/:integrator/searches", save)
   router.query("GET /integrators/:integrator/searches", list)
   router.change("DELETE /integrators/:integrator/searches/:id", remove)
-  router.with(search.waits_its_turn, group => {
+  router.with(search_runner.waits_its_turn, group => {
     group.read("GET /integrators/:integrator/searches/:id/violations", run)
   })
 }
@@ -53,5 +54,5 @@ pub fn find(colleague: Colleague, id: Id<Searches>) -> SavedSearch {
 fn run(colleague: Colleague, id: Id<Searches>, paging: Paging) -> Results<Finding> {
   saved = find(colleague, id)
   query = search.violation_query(colleague, saved.filter, saved.sort)
-  search.results<Finding>(colleague, query, paging)
+  search_runner.results<Finding>(colleague, query, paging)
 }

@@ -2,78 +2,26 @@
 // here comes from access.stet, so neither can reach another integrator's rows. Each is made before
 // `db_query.build` asks for it, since main.stet's claims can't be followed into that closure.
 import csv { Csv }
-import error
 import filters { Filter }
 import json { Json }
 import sql { Row }
 import system
-import server/db
 import server/db_query { Query, column }
 import server/http
-import server/owned
-import server/row
 import server/row_ids { Id }
-import server/slots
 import server/verbs { Verbs }
 import ./access { Cells, Colleague, Models, Poses }
 import ./days
 import ./poses { Pose }
+import ./search_runner { Paging, Results }
 import ./status { Status }
 
 pub fn add_routes(edit router: http.Router<Text>) {
-  router.with(waits_its_turn, group => {
+  router.with(search_runner.waits_its_turn, group => {
     group.read("GET /integrators/:integrator/poses", search_poses)
     group.read("GET /integrators/:integrator/violations", search_violations)
   })
 }
-
-pub type Paging = owned.Wanted<200>
-
-// `total` counts the matches on all pages.
-pub data Results<T> { items: List<T>, next: Text?, total: Int }
-pub Results<T: Json> is Json
-
-pub fn results<T: Row + Owned>(colleague: Colleague, query: Query, paging: Paging) -> Results<T> {
-  in_turn(colleague, () => db.snapshot(tx => {
-    tune_planner(edit tx)
-    page = query.page_in<T>(edit tx, paging.page())
-    is_only_page = paging.page().after is none and page.next is none
-    total = if is_only_page { page.items.size } else { row.required(tx.one(query.select_count())) }
-    Results { items: page.items, next: page.next, total }
-  }))
-}
-
-// Of a server's 16 connections, 14 may be in a transaction. Searches leave six of those for poses
-// and other changes, and it takes three integrators to keep a fourth's searches waiting.
-const max_searches = 8
-const max_searches_per_integrator = 3
-
-const time_limit = 30s
-
-// With a time limit of their own, waiting searches don't take the places of other requests. Their
-// routes are a `read`, since a `query` would hold a connection while it waited.
-pub const waits_its_turn = http.Options { time_limit }
-
-// Each statement checks the colleague's role again, so losing it during the wait gets 404.
-pub fn in_turn<R>(colleague: Colleague, run: fn() -> R fails error.Error) -> R {
-  own_slots = "searches of {colleague.integrator_id()}"
-  slots.run_when_free(own_slots, () => max_searches_per_integrator, time_limit, () => {
-    slots.run_when_free("searches", () => max_searches, time_limit, run) else fail too_slow()
-  }) else fail too_slow()
-}
-
-// Postgres would otherwise compile each of a status's subqueries, which takes longer than running
-// them. And from a search's sixth run it might use a plan that ignores its values and its limit,
-// which can be thirty times slower. The extra memory lets it hash the poses of some 800,000
-// violations for a `violations.any`, in place of looking up each pose's.
-pub fn tune_planner(edit tx: db.Tx) {
-  _ = tx.one<Text>("""
-    select set_config('jit', 'off', true) || set_config('plan_cache_mode', 'force_custom_plan', true)
-      || set_config('hash_mem_multiplier', '8', true)
-    """)
-}
-
-pub fn too_slow() -> error.Error { error.new(504, "a search ran out of time") }
 
 fn parse_filter(text: Str) -> Filter {
   if text.is_blank() { filters.everything() } else { filters.parse(text) }
@@ -120,7 +68,7 @@ fn search_poses(colleague: Colleague, search: Search, paging: Paging) -> Results
     else => panic("no relation leads to another table")
   })
 
-  results<Pose>(colleague, query, paging)
+  search_runner.results<Pose>(colleague, query, paging)
 }
 
 data SearchedPose is Row { pose: status.Teaching, model: Text?, cell: Text?, customer: Text? }
@@ -205,7 +153,11 @@ pub data Finding is Json, Row, Csv {
 data SearchedFinding is Row { finding: Finding, superseded: Bool }
 
 fn search_violations(colleague: Colleague, search: Search, paging: Paging) -> Results<Finding> {
-  results<Finding>(colleague, violation_query(colleague, search.filter, search.sort), paging)
+  search_runner.results<Finding>(
+    colleague,
+    violation_query(colleague, search.filter, search.sort),
+    paging,
+  )
 }
 
 // Fails with 400 if the filter or the sort order is wrong. A blank order puts the worst first.
