@@ -2,17 +2,16 @@
 // here comes from access.stet, so neither can reach another integrator's rows. Each is made before
 // `db_query.build` asks for it, since main.stet's claims can't be followed into that closure.
 import csv { Csv }
-import filters { Filter }
+import filters
 import json { Json }
 import sql { Row }
-import system
 import server/db_query { Query, column }
 import server/http
 import server/row_ids { Id }
 import server/verbs { Verbs }
 import ./access { Cells, Colleague, Models, Poses }
-import ./days
 import ./poses { Pose }
+import ./search_query
 import ./search_runner { Paging, Results }
 import ./status { Status }
 
@@ -23,46 +22,15 @@ pub fn add_routes(edit router: http.Router<Text>) {
   })
 }
 
-fn parse_filter(text: Str) -> Filter {
-  if text.is_blank() { filters.everything() } else { filters.parse(text) }
-}
-
-fn parse_sort(text: Str, if_blank: Str) -> List<filters.Sort> {
-  filters.parse_sort(if text.is_blank() { if_blank } else { text })
-}
-
-const unlimited = db_query.Limits { max_terms: system.no_limit, max_depth: system.no_limit }
-
-// It's the filter as the client wrote it that's refused, or held to the limits on size.
-fn build(
-  table: Str,
-  written: Filter,
-  sort: [filters.Sort],
-  table_for: fn(take Text) -> db_query.Table,
-) -> Query {
-  from table_for
-
-  _ = db_query.build(table, written, sort, table_for)
-  rewritten = without_joins(days.as_whole_days(written))
-  db_query.build(table, rewritten, sort, table_for, limits: unlimited)
-}
-
-// Postgres turns a `violations.any` into a join unless it's under an `or`. It can't tell how many
-// violations have a status, and if it guesses too few, that join tries each of them with each pose.
-// Left as a subquery, it's run once and hashed, or else looks each pose up by its id. The `1 = 2`
-// is dropped after that's decided, so the rest of the filter still uses indexes.
-fn without_joins(take filter: Filter) -> Filter {
-  :any_of([:compare(:value(:int(1)), :equal, :value(:int(2))), filter])
-}
-
 data Search is http.Query { filter: Text = "", sort: Text = "" }
 
 // ## Poses
 
 fn search_poses(colleague: Colleague, search: Search, paging: Paging) -> Results<Pose> {
-  (filter, sort) = (parse_filter(search.filter), parse_sort(search.sort, if_blank: "-recorded_at"))
+  filter = search_query.parse_filter(search.filter)
+  sort = search_query.parse_sort(search.sort, if_blank: "-recorded_at")
   (of_poses, of_violations) = (pose_table(colleague), bare_violation_table(colleague))
-  query = build("poses", filter, sort, name => match name {
+  query = search_query.build("poses", filter, sort, name => match name {
     "poses" => of_poses
     "violations" => of_violations
     else => panic("no relation leads to another table")
@@ -164,9 +132,9 @@ fn search_violations(colleague: Colleague, search: Search, paging: Paging) -> Re
 pub fn violation_query(colleague: Colleague, filter: Str, sort: Str) -> Query {
   from constants
 
-  order = parse_sort(sort, if_blank: "-margin")
+  order = search_query.parse_sort(sort, if_blank: "-margin")
   findings = finding_table(colleague)
-  build("findings", parse_filter(filter), order, _ => findings)
+  search_query.build("findings", search_query.parse_filter(filter), order, _ => findings)
 }
 
 fn finding_table(colleague: Colleague) -> db_query.Table {
