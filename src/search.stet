@@ -5,7 +5,7 @@ import csv { Csv }
 import filters
 import json { Json }
 import sql { Row }
-import server/db_query { Query, column }
+import server/db_query { FieldOf, Query, column }
 import server/http
 import server/row_ids { Id }
 import server/verbs { Verbs }
@@ -54,19 +54,7 @@ fn pose_table(colleague: Colleague) -> db_query.Table {
     """
   db_query.table(
     named,
-    fields: [
-      column("id", :uuid),
-      column("model_id", :uuid),
-      column("model", :text),
-      column("cell_id", :uuid),
-      column("cell", :text),
-      column("customer", :text),
-      column("label", :text),
-      column("recorded_at", :time),
-      column("flagged", :bool),
-      column("margin", :int),
-      column("superseded", :bool),
-    ],
+    fields: pose_fields<SearchedPose>() + origin_fields(),
     rule: filters.everything(),
     relations: [db_query.relation("violations", "id", "violations", "pose_id")],
   )
@@ -78,18 +66,7 @@ fn bare_violation_table(colleague: Colleague) -> db_query.Table {
 
   db_query.table(
     status.violations(colleague),
-    fields: [
-      column("pose_id", :uuid),
-      column("joint", :text),
-      column("angle", :int),
-      column("lower", :int),
-      column("upper", :int),
-      column("margin", :int),
-      column("superseded", :bool),
-      column("status", :text),
-      column("waived_by", :text),
-      column("waiver_reason", :text),
-    ],
+    fields: violation_fields(),
     rule: filters.everything(),
     key: ["pose_id", "joint"],
   )
@@ -148,26 +125,47 @@ fn finding_table(colleague: Colleague) -> db_query.Table {
     """
   db_query.table(
     findings,
-    fields: [
-      column("pose_id", :uuid),
-      column("model_id", :uuid),
-      column("model", :text),
-      column("cell_id", :uuid),
-      column("cell", :text),
-      column("customer", :text),
-      column("label", :text),
-      column("recorded_at", :time),
-      column("joint", :text),
-      column("angle", :int),
-      column("lower", :int),
-      column("upper", :int),
-      column("margin", :int),
-      column("superseded", :bool),
-      column("status", :text),
-      column("waived_by", :text),
-      column("waiver_reason", :text),
-    ],
+    fields: violation_fields<SearchedFinding>() + origin_fields(),
     rule: filters.everything(),
     key: ["pose_id", "joint"],
   )
+}
+
+// ## The fields that a filter or a sort order may name
+
+fn pose_fields<T: sql.Named>() -> List<FieldOf<T>> {
+  [
+    column("id", :uuid),
+    column("flagged", :bool),
+    column("margin", :int),
+    column("superseded", :bool),
+  ]
+}
+
+fn violation_fields<T: sql.Named>() -> List<FieldOf<T>> {
+  [
+    column("pose_id", :uuid),
+    column("joint", :text),
+    column("angle", :int),
+    column("lower", :int),
+    column("upper", :int),
+    column("margin", :int),
+    column("superseded", :bool),
+    column("status", :text),
+    column("waived_by", :text),
+    column("waiver_reason", :text),
+  ]
+}
+
+// Where and when a pose was taught.
+fn origin_fields<T: sql.Named>() -> List<FieldOf<T>> {
+  [
+    column("model_id", :uuid),
+    column("model", :text),
+    column("cell_id", :uuid),
+    column("cell", :text),
+    column("customer", :text),
+    column("label", :text),
+    column("recorded_at", :time),
+  ]
 }
