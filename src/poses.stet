@@ -175,13 +175,14 @@ fn refusal(flaw: PoseFlaw) -> error.Error {
   }
 }
 
+// A pose as staff see it, which is read from `with_names`.
 pub data Pose is Json, Row {
   id: Id<Poses>,
   model_id: Id<Models>,
-  model: Text,
+  model: Text?,
   cell_id: Id<Cells>,
-  cell: Text,
-  customer: Text,
+  cell: Text?,
+  customer: Text?,
   label: Text?,
   recorded_at: Moment,
   flagged: Bool,
@@ -189,14 +190,29 @@ pub data Pose is Json, Row {
   superseded: Bool,
 }
 
-// The integrator's poses, with the names of their models and cells.
-fn named(colleague: Colleague) -> sql.Rows<Pose> {
+// The names are always there. They're only optional because a left join may read them.
+pub data WithNames<T> { row: T, model: Text?, cell: Text?, customer: Text? }
+pub WithNames<T: Row> is Row
+
+// Every pose has a model and a cell, so either join gives the same rows. Only the plans differ.
+pub type Join = inner | left
+
+// Gives each pose or violation the names of its model, its cell and its customer.
+pub fn with_names<T: Row + sql.Named>(
+  colleague: Colleague,
+  rows: sql.Rows<T>,
+  by: Join,
+) -> sql.Rows<WithNames<T>> {
+  join: sql.Fragment<Join> = match by {
+    :inner => "join"
+    :left => "left join"
+  }
+
   """
-    select pose.id, pose.model_id, model.name as model, pose.cell_id, cell.name as cell,
-      cell.customer, pose.label, pose.recorded_at, pose.flagged, pose.margin, pose.superseded
-    from {status.teachings(colleague)} pose
-    join {colleague.models()} on model.id = pose.model_id
-    join {colleague.cells()} on cell.id = pose.cell_id
+    select taught.*, model.name as model, cell.name as cell, cell.customer
+    from {rows} taught
+    {join} {colleague.models()} on model.id = taught.model_id
+    {join} {colleague.cells()} on cell.id = taught.cell_id
     """
 }
 
@@ -218,7 +234,8 @@ data PoseInFull is Json {
 }
 
 fn show_pose(colleague: Colleague, edit tx: Tx, id: Id<Poses>) -> PoseInFull {
-  pose = error.found(tx.find<Pose>(named(colleague), id))
+  pose =
+    error.found(tx.find<Pose>(with_names(colleague, status.teachings(colleague), by: :inner), id))
   angles = tx.one<json.AsText<Angles>>("select angles from {colleague.poses()} where id = {id}")
   violations = tx.all<ViolationInFull>("""
     select * from {status.violations(colleague)} found

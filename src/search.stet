@@ -10,7 +10,7 @@ import server/http
 import server/row_ids { Id }
 import server/verbs { Verbs }
 import ./access { Cells, Colleague, Models, Poses }
-import ./poses { Pose }
+import ./poses { Pose, WithNames }
 import ./search_query
 import ./search_runner { Paging, Results }
 import ./status { Status }
@@ -39,22 +39,14 @@ fn search_poses(colleague: Colleague, search: Search, paging: Paging) -> Results
   search_runner.results<Pose>(colleague, query, paging)
 }
 
-data SearchedPose is Row { pose: status.Teaching, model: Text?, cell: Text?, customer: Text? }
-
 fn pose_table(colleague: Colleague) -> db_query.Table {
   from constants
 
-  // Every pose has a model and a cell. But with inner joins Postgres may read the poses a few at a
-  // time for each of those, and then doesn't think a subquery worth hashing.
-  named: sql.Rows<SearchedPose> = """
-    select pose.*, model.name as model, cell.name as cell, cell.customer
-    from {status.teachings(colleague)} pose
-    left join {colleague.models()} on model.id = pose.model_id
-    left join {colleague.cells()} on cell.id = pose.cell_id
-    """
+  // With inner joins Postgres may read the poses a few at a time for each model and cell, and then
+  // doesn't think a subquery worth hashing.
   db_query.table(
-    named,
-    fields: pose_fields<SearchedPose>() + origin_fields(),
+    poses.with_names(colleague, status.teachings(colleague), by: :left),
+    fields: pose_fields<WithNames<status.Teaching>>() + origin_fields(),
     rule: filters.everything(),
     relations: [db_query.relation("violations", "id", "violations", "pose_id")],
   )
@@ -94,9 +86,6 @@ pub data Finding is Json, Row, Csv {
   waiver_reason: Text?,
 }
 
-// A search can also use its pose's `superseded`, which isn't shown, since the status says as much.
-data SearchedFinding is Row { finding: Finding, superseded: Bool }
-
 fn search_violations(colleague: Colleague, search: Search, paging: Paging) -> Results<Finding> {
   search_runner.results<Finding>(
     colleague,
@@ -117,15 +106,10 @@ pub fn violation_query(colleague: Colleague, filter: Str, sort: Str) -> Query {
 fn finding_table(colleague: Colleague) -> db_query.Table {
   from constants
 
-  findings: sql.Rows<SearchedFinding> = """
-    select found.*, model.name as model, cell.name as cell, cell.customer
-    from {status.violations(colleague)} found
-    join {colleague.models()} on model.id = found.model_id
-    join {colleague.cells()} on cell.id = found.cell_id
-    """
+  // A search by label is quicker with inner joins.
   db_query.table(
-    findings,
-    fields: violation_fields<SearchedFinding>() + origin_fields(),
+    poses.with_names(colleague, status.violations(colleague), by: :inner),
+    fields: violation_fields<WithNames<status.TrackedViolation>>() + origin_fields(),
     rule: filters.everything(),
     key: ["pose_id", "joint"],
   )
