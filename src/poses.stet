@@ -15,7 +15,7 @@ import ./arm { Angles, PoseFlaw, Verdict, Violation }
 import ./models
 import ./names { Name }
 import ./refusals { invalid }
-import ./status { Status }
+import ./status { ViolationWithStatus }
 
 pub fn add_routes(edit router: http.Router<Text>) {
   router.with(http.Options { caller_kinds: ["device"] }, group => {
@@ -216,28 +216,17 @@ pub fn with_names<T: Row + sql.Named>(
     """
 }
 
-data ViolationInFull is Json, Row {
-  joint: Text,
-  angle: Int,
-  lower: Int,
-  upper: Int,
-  margin: Int,
-  status: Status,
-  waived_by: Text?,
-  waiver_reason: Text?,
-}
-
 data PoseInFull is Json {
   pose: format.Flat<Pose>,
   angles: Angles,
-  violations: List<ViolationInFull>,
+  violations: List<ViolationWithStatus>,
 }
 
 fn show_pose(colleague: Colleague, edit tx: Tx, id: Id<Poses>) -> PoseInFull {
   pose =
     error.found(tx.find<Pose>(with_names(colleague, status.teachings(colleague), by: :inner), id))
   angles = tx.one<json.AsText<Angles>>("select angles from {colleague.poses()} where id = {id}")
-  violations = tx.all<ViolationInFull>("""
+  violations = tx.all<ViolationWithStatus>("""
     select * from {status.violations(colleague)} found
     where pose_id = {id} order by margin desc, joint
     """)

@@ -10,7 +10,7 @@ import server/verbs { Verbs }
 import ./access { Colleague, Searches }
 import ./names { Name }
 import ./refusals
-import ./search { Finding }
+import ./search { ListedViolation }
 import ./search_runner { Paging, Results }
 
 pub fn add_routes(edit router: http.Router<Text>) {
@@ -51,8 +51,8 @@ pub fn find(colleague: Colleague, id: Id<Searches>) -> SavedSearch {
   error.found(db.find<SavedSearch>(colleague.searches(), id))
 }
 
-fn run(colleague: Colleague, id: Id<Searches>, paging: Paging) -> Results<Finding> {
+fn run(colleague: Colleague, id: Id<Searches>, paging: Paging) -> Results<ListedViolation> {
   saved = find(colleague, id)
   query = search.violation_query(colleague, saved.filter, saved.sort)
-  search_runner.results<Finding>(colleague, query, paging)
+  search_runner.results<ListedViolation>(colleague, query, paging)
 }

@@ -3,6 +3,7 @@
 // `db_query.build` asks for it, since main.stet's claims can't be followed into that closure.
 import csv { Csv }
 import filters
+import format { Flat }
 import json { Json }
 import sql { Row }
 import server/db_query { FieldOf, Query, column }
@@ -13,7 +14,7 @@ import ./access { Cells, Colleague, Models, Poses }
 import ./poses { Pose, WithNames }
 import ./search_query
 import ./search_runner { Paging, Results }
-import ./status { Status }
+import ./status { Standing }
 
 pub fn add_routes(edit router: http.Router<Text>) {
   router.with(search_runner.waits_its_turn, group => {
@@ -29,7 +30,7 @@ data Search is http.Query { filter: Text = "", sort: Text = "" }
 fn search_poses(colleague: Colleague, search: Search, paging: Paging) -> Results<Pose> {
   filter = search_query.parse_filter(search.filter)
   sort = search_query.parse_sort(search.sort, if_blank: "-recorded_at")
-  (of_poses, of_violations) = (pose_table(colleague), bare_violation_table(colleague))
+  (of_poses, of_violations) = (pose_table(colleague), nested_violation_table(colleague))
   query = search_query.build("poses", filter, sort, name => match name {
     "poses" => of_poses
     "violations" => of_violations
@@ -53,7 +54,7 @@ fn pose_table(colleague: Colleague) -> db_query.Table {
 }
 
 // A pose's violations, as in `violations.any(joint = "wrist" and margin > 500)`.
-fn bare_violation_table(colleague: Colleague) -> db_query.Table {
+fn nested_violation_table(colleague: Colleague) -> db_query.Table {
   from constants
 
   db_query.table(
@@ -66,13 +67,19 @@ fn bare_violation_table(colleague: Colleague) -> db_query.Table {
 
 // ## Violations
 
-// A violation, with what's known of its pose. A sheet has these columns, in this order.
-pub data Finding is Json, Row, Csv {
+// A violation as a search lists it. A sheet has these columns, in this order, so unlike a Violation
+// it begins with its margin.
+pub data ListedViolation is Json, Row, Csv {
   margin: Int,
   joint: Text,
   angle: Int,
   lower: Int,
   upper: Int,
+  context: Flat<Context>,
+}
+
+// The rest of a listed violation. A field that's added here is in searches and in both sheets.
+pub data Context is Json, Row, Csv {
   model: Text,
   customer: Text,
   cell: Text,
@@ -81,13 +88,15 @@ pub data Finding is Json, Row, Csv {
   pose_id: Id<Poses>,
   model_id: Id<Models>,
   cell_id: Id<Cells>,
-  status: Status,
-  waived_by: Text?,
-  waiver_reason: Text?,
+  standing: Flat<Standing>,
 }
 
-fn search_violations(colleague: Colleague, search: Search, paging: Paging) -> Results<Finding> {
-  search_runner.results<Finding>(
+fn search_violations(
+  colleague: Colleague,
+  search: Search,
+  paging: Paging,
+) -> Results<ListedViolation> {
+  search_runner.results<ListedViolation>(
     colleague,
     violation_query(colleague, search.filter, search.sort),
     paging,
@@ -99,17 +108,17 @@ pub fn violation_query(colleague: Colleague, filter: Str, sort: Str) -> Query {
   from constants
 
   order = search_query.parse_sort(sort, if_blank: "-margin")
-  findings = finding_table(colleague)
-  search_query.build("findings", search_query.parse_filter(filter), order, _ => findings)
+  listed = listed_violation_table(colleague)
+  search_query.build("violations", search_query.parse_filter(filter), order, _ => listed)
 }
 
-fn finding_table(colleague: Colleague) -> db_query.Table {
+fn listed_violation_table(colleague: Colleague) -> db_query.Table {
   from constants
 
   // A search by label is quicker with inner joins.
   db_query.table(
     poses.with_names(colleague, status.violations(colleague), by: :inner),
-    fields: violation_fields<WithNames<status.TrackedViolation>>() + origin_fields(),
+    fields: violation_fields<WithNames<status.ViolationColumns>>() + origin_fields(),
     rule: filters.everything(),
     key: ["pose_id", "joint"],
   )

@@ -1,5 +1,7 @@
 // Which poses are superseded, and which violations are still open. Both are worked out as they're
 // read, so they cover every stored pose, and a time in the future counts as soon as it comes.
+import csv { Csv }
+import format { Flat }
 import json { Json }
 import sql { Row }
 import server/row_ids { Id }
@@ -54,17 +56,21 @@ pub type Status = open | waived | superseded
 pub Status is Json
 pub Status is Row
 
-pub data TrackedViolation is Row {
+// The last two are only there while the violation is waived.
+pub data Standing is Json, Row, Csv { status: Status, waived_by: Text?, waiver_reason: Text? }
+
+// A violation as its own pose shows it.
+pub data ViolationWithStatus is Json, Row { found: Flat<Violation>, standing: Flat<Standing> }
+
+// The columns that `violations` offers to other statements. No reply has this shape.
+pub data ViolationColumns is Row {
   pose_id: Id<Poses>,
   model_id: Id<Models>,
   cell_id: Id<Cells>,
   label: Text?,
   recorded_at: Moment,
   superseded: Bool,
-  violation: Violation,
-  status: Status,
-  waived_by: Text?,
-  waiver_reason: Text?,
+  violation: ViolationWithStatus,
 }
 
 // The integrator's violations, each with its status and some of its pose's columns.
@@ -73,7 +79,7 @@ pub data TrackedViolation is Row {
 // or shows. The `exists` saves hashing a pose's angles if its point has no decisions, as most
 // haven't. Each `(select …)` is worked out once for the pose, and not for each decision that's
 // looked at.
-pub fn violations(colleague: Colleague) -> sql.Rows<TrackedViolation> {
+pub fn violations(colleague: Colleague) -> sql.Rows<ViolationColumns> {
   """
     select pose_id, model_id, cell_id, label, recorded_at, superseded,
       joint, angle, lower, upper, margin,
