@@ -2,11 +2,9 @@
 import error
 import format
 import json { Json }
-import sha256
 import sql { Row }
 import server/db { Tx }
 import server/http { Created, SignedIn }
-import server/repeats
 import server/row
 import server/row_ids { Id }
 import server/verbs { Verbs }
@@ -15,22 +13,25 @@ import ./arm { Angles, PoseFlaw, Verdict, Violation }
 import ./models
 import ./names { Name }
 import ./refusals { invalid }
+import ./retries { Attempt }
 import ./status { ViolationWithStatus }
 
 pub fn add_routes(edit router: http.Router<Text>) {
   router.with(http.Options { caller_kinds: ["device"] }, group => {
-    // The library would compare a retry's bytes, so `store` takes the idempotency key itself.
+    // The library would compare a retry's bytes, so retries.stet takes the idempotency key instead.
     group.change("POST /poses", submit, key: :ignored)
   })
 
   router.query("GET /integrators/:integrator/poses/:id", show_pose)
 }
 
+// ## Submitting a pose
+
 // An offset can put a time outside these years, and RFC 3339 couldn't then show it in UTC.
-type RecordedAt = Moment
+pub type RecordedAt = Moment
   where -62_135_596_800_000 <= it.ms() < 253_402_300_800_000, "must be in the years 1 to 9999"
 
-data NewPose is Json {
+pub data NewPose is Json {
   model_id: Id<Models>,
   angles: Angles,
   label: Name?,
@@ -71,7 +72,7 @@ fn submit(
   controller = access.admit_controller(caller, edit tx)
   model = models.find_arm(edit tx, controller.models(), new.model_id) else fail no_such_model()
   verdict = model.judge(new.angles) catch flaw { fail refusal(flaw) }
-  id = store(controller, edit tx, new, verdict, attempt_of(request, caller, new))
+  id = store(controller, edit tx, new, verdict, retries.attempt_of(request, caller, new))
   Created(Receipt {
     id,
     flagged: verdict.flagged,
@@ -80,63 +81,17 @@ fn submit(
   })
 }
 
-// A request that has an idempotency key. `key` keeps a different pose from using it for a day, and
-// `hash` is stored with the pose, so it finds a retry however late and under any of the cell's
-// keys. Poses from earlier builds were stored with `hash_as_sent`.
-data Attempt { key: repeats.Key, hash: Hash, hash_as_sent: Hash }
-
-type Hash = [u8; 32]
-
-fn attempt_of(request: http.Request, caller: SignedIn<Text>, new: NewPose) -> Attempt? {
-  text = try request.header("idempotency-key")
-  if text.is_empty() {
-    fail error.with_field(error.bad_request("can't be empty", code: "odd_key"), "idempotency-key")
-  }
-
-  // The order of a JSON object's members means nothing, and a retry's may differ.
-  angles = Map.of(new.angles.keys().sorted(), joint => (copy joint, new.angles[joint]))
-  sorted = NewPose { ..copy new, angles }
-  Attempt {
-    key: repeats.key(request, whose: caller.id, text, compared: sorted),
-    hash: hash_of(text, sorted),
-    hash_as_sent: hash_of(text, new),
-  }
-}
-
-fn hash_of(key: Str, new: NewPose) -> Hash { sha256.sha256(json.quote(key) + json.encode(new)) }
-
 // Returns the pose's id, which is that of its first try if this is a retry.
 fn store(
   controller: Controller,
   edit tx: Tx,
   new: NewPose,
   verdict: Verdict,
-  keyed: Attempt?,
+  attempt: Attempt?,
 ) -> Id<Poses> {
-  attempt = keyed else return row.required(insert(controller, edit tx, new, verdict, none))
-  match tx.claim_key(attempt.key) {
-    :first | :lapsed => {
-      // A twin under another of the cell's keys can be stored between the look and the insert.
-      id = first_try(controller, edit tx, attempt)
-        else insert(controller, edit tx, new, verdict, attempt.hash)
-        else row.required(first_try(controller, edit tx, attempt))
-      tx.remember("")
-      id
-    }
-    :same(_) => row.required(first_try(controller, edit tx, attempt))
-    :different(key_reused) => fail key_reused
-    :running => fail repeats.still_running()
-    :unsettled => fail repeats.unsettled()
-  }
-}
-
-// An earlier build may have stored it under both hashes, and then its reply had the one as sent.
-fn first_try(controller: Controller, edit tx: Tx, attempt: Attempt) -> Id<Poses>? {
-  tx.one<Id<Poses>>("""
-    select id from {controller.poses()}
-    where cell_id = {controller.cell_id} and request_hash in ({attempt.hash}, {attempt.hash_as_sent})
-    order by request_hash = {attempt.hash_as_sent} desc limit 1
-    """)
+  retries.insert_once(controller, edit tx, attempt, (same_tx, hash) => {
+    insert(controller, edit same_tx, new, verdict, hash)
+  })
 }
 
 // Returns none if the cell already has a pose with this hash.
@@ -145,7 +100,7 @@ fn insert(
   edit tx: Tx,
   new: NewPose,
   verdict: Verdict,
-  request_hash: Hash?,
+  request_hash: retries.Hash?,
 ) -> Id<Poses>? {
   added = tx.execute_one<Id<Poses>>("""
     insert into {controller.poses()}
@@ -174,6 +129,8 @@ fn refusal(flaw: PoseFlaw) -> error.Error {
     :unknown_joint(name) => invalid("angles.{name}", "isn't one of the model's joints")
   }
 }
+
+// ## Showing a pose
 
 // A pose as staff see it, which is read from `with_names`.
 pub data Pose is Json, Row {

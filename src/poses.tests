@@ -1,4 +1,5 @@
 import keys
+import sha256
 import tasks
 import server/scenarios { anonymous, day, kill, start, wait }
 import server/test_db
