@@ -230,27 +230,35 @@ pub fn Engineer.manage_cell(self, edit tx: Tx, id: Id<Cells>) -> ManagedCell {
 pub fn ManagedCell.key_rights(self) -> api_keys_sql.Rights { api_keys_sql.device_key_rights(@id) }
 pub fn ManagedCell.keys(self) -> List<api_keys_sql.Key> { api_keys_sql.list_device_keys(@id) }
 
-// A key that its cell was seen to have. The library would "revoke" any other without complaint.
+// ## Revoking a cell's key
+//
+// The library would "revoke" a key that the cell doesn't have without complaint, and it can't list
+// keys inside a transaction. So the route has two steps: `find_key`, and then `revoke_key`.
+
+// A key that its cell was seen to have.
 pub type CellKey { cell_id: Text, id: Text }
 
-// Fails with 404 if the cell has no such key. The library can't list keys inside a transaction.
-pub fn ManagedCell.find_key(self, id: Str) -> CellKey {
-  if not @keys().any(key => key.id == id) { fail error.not_found() }
-  CellKey { cell_id: @id, id }
+// Fails with 404 if the cell has no such key. `id` and `key_id` are read from the route's path.
+pub fn Engineer.find_key(self, _: http.CallKey, id: Id<Cells>, key_id: Str) -> CellKey {
+  cell = db.snapshot(tx => @manage_cell(edit tx, id))
+  if not cell.keys().any(key => key.id == key_id) { fail error.not_found() }
+  CellKey { cell_id: cell.id, id: key_id }
 }
 
-pub type RevokedKeys {}
+// Several requests can find a key at once, and only the one that adds its row here revokes it. A
+// row doesn't stop a key, since signing in only reads the library's own table.
+type RevocationTiebreaks {}
 
-RevokedKeys is tables.OfTenant {
+RevocationTiebreaks is tables.OfTenant {
   name = "revoked_key"
   tenant_column = "integrator"
 }
 
 // Fails with 404 if the key has been revoked since it was found.
 pub fn Engineer.revoke_key(self, edit tx: Tx, key: CellKey) {
-  revoked = RevokedKeys.writable(@colleague.integrator)
+  tiebreaks = RevocationTiebreaks.writable(@colleague.integrator)
   tx.must_change(
-    "insert into {revoked} (id) values ({key.id}) on conflict (integrator, id) do nothing"
+    "insert into {tiebreaks} (id) values ({key.id}) on conflict (integrator, id) do nothing"
   )
   api_keys_sql.revoke_device_keys(edit tx, key.cell_id, key.id)
 }

@@ -11,7 +11,7 @@ import server/members
 import server/owned
 import server/row_ids { Id }
 import server/verbs { Verbs }
-import ./access { CellKey, Cells, Colleague, Engineer, InIntegrator }
+import ./access { Cells, Colleague, Engineer, InIntegrator }
 import ./accounts
 import ./names { Name }
 import ./refusals
@@ -28,8 +28,8 @@ pub fn add_routes(edit router: http.Router<Text>) {
   router.read("GET /integrators/:integrator/cells/:id/keys", list_keys)
   router.change_after(
     "DELETE /integrators/:integrator/cells/:id/keys/:key_id",
-    find_key,
-    revoke_key,
+    Engineer.find_key,
+    Engineer.revoke_key,
   )
 }
 
@@ -102,9 +102,3 @@ fn view(key: api_keys_sql.Key) -> KeyView {
 fn list_keys(engineer: Engineer, id: Id<Cells>) -> KeyList {
   KeyList { items: db.snapshot(tx => engineer.manage_cell(edit tx, id)).keys().map(view) }
 }
-
-fn find_key(engineer: Engineer, _: http.CallKey, id: Id<Cells>, key_id: Str) -> CellKey {
-  db.snapshot(tx => engineer.manage_cell(edit tx, id)).find_key(key_id)
-}
-
-fn revoke_key(engineer: Engineer, edit tx: Tx, key: CellKey) { engineer.revoke_key(edit tx, key) }
