@@ -5,7 +5,7 @@ import keys
 import random { Rng }
 import time
 import server/scenarios { TestClient, move_clock }
-import ./plain_search { pick }
+import ./draws { pick }
 import ./plain_status { Decision, History, Standing, Teaching }
 import ./scenes { Station, Taught, add_station, decision_json, with_server }
 

@@ -5,7 +5,7 @@ import keys
 import random { Rng }
 import server/scenarios { day, move_clock }
 import server/test_db
-import ./plain_search { pick }
+import ./draws { pick }
 import ./scenes { add_firm, with_server }
 
 with scenarios, Keys, keys.KeyChecks = scenes.database_password()

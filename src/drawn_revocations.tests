@@ -4,7 +4,7 @@ import keys
 import random
 import tasks
 import server/scenarios
-import ./plain_search { pick }
+import ./draws { pick }
 import ./scenes { CellController, Firm, add_firm, with_server }
 
 with scenarios, Keys, keys.KeyChecks = scenes.database_password()

@@ -6,7 +6,8 @@ import keys
 import random { Rng }
 import time
 import server/scenarios { Reply }
-import ./plain_search { Filter, Item, Row, SortKey, Value, comes_before, pick, written_order }
+import ./draws { pick }
+import ./plain_search { Filter, Item, Row, SortKey, Value, comes_before, written_order }
 import ./plain_status { Decision, History, Teaching }
 import ./scenes { Firm, add_firm, decision_json, pose_json, search_json, with_field, with_server }
 

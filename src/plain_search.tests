@@ -2,6 +2,7 @@
 // server or with its filter library.
 import random { Rng }
 import time
+import ./draws { pick }
 
 // ## What a search means
 
@@ -136,10 +137,6 @@ pub fn written_order(order: [SortKey]) -> Text {
 }
 
 // ## Drawing one
-
-pub fn pick<T: Copy>(edit rng: Rng, choices: [T]) -> T {
-  rng.choice(choices) else panic("there's something to choose")
-}
 
 // Its values are those of `items`, so that it often falls right on one.
 pub fn draw_filter(edit rng: Rng, items: [Item], depth: Int) -> Filter {
