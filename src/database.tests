@@ -5,6 +5,7 @@ import server/db { Schema }
 import server/scenarios
 import server/test_db
 import ./main
+import ./replies { page_field }
 import ./scenes
 
 with scenarios, Keys, keys.KeyChecks = scenes.database_password()
@@ -119,7 +120,7 @@ test "poses that an earlier build stored are superseded too" {
       "insert into st_seat (tenant, who, role) select id, {ann.id}, 'quality' from integrator"
     ) == "saved"
     page = ann.client.get("/integrators/tenant:{"a".repeat(32)}/poses?sort=label,recorded_at")
-    expect List.filled_by(8, i => page.json_at("items.{i}.superseded") == "true")
+    expect page_field<Bool>(page, "superseded")
       == [true, true, false, true, false, false, false, false]
   })
 }

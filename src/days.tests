@@ -1,7 +1,8 @@
-import csv
 import keys
 import time
 import server/scenarios { Reply }
+import server/sheets
+import ./replies { page_field, sheet_column }
 import ./scenes { Station, Taught, add_station, search_json, with_server }
 
 with scenarios, Keys, keys.KeyChecks = scenes.database_password()
@@ -21,12 +22,14 @@ fn around_new_year() -> Station {
   weld
 }
 
-fn page_labels(page: Reply) -> Text {
-  List.filled_by(page.int_at("total"), i => page.text_at("items.{i}.label")).sorted().join("")
-}
+// The labels on a whole page or a sheet, in alphabetical order.
+fn found(reply: Reply) -> Text {
+  if reply.header("content-type") == sheets.content_type {
+    return sheet_column(reply, "label").sorted().join("")
+  }
 
-fn sheet_labels(sheet: Reply) -> Text {
-  csv.rows(sheet.body, ',')[1..].map(cells => copy cells[8]).sorted().join("")
+  expect reply.int_at("total") == reply.int_at("items.size")
+  page_field<Text>(reply, "label").sorted().join("")
 }
 
 test "a date stands for its whole day in UTC, and a time for an instant" {
@@ -50,12 +53,12 @@ test "a date stands for its whole day in UTC, and a time for an instant" {
         "CDE",
       ),
     ] {
-      expect page_labels(weld.find("poses", filter)) == labels
-      expect page_labels(weld.find("violations", filter)) == labels
-      expect sheet_labels(weld.find("violations.csv", filter)) == labels
+      expect found(weld.find("poses", filter)) == labels
+      expect found(weld.find("violations", filter)) == labels
+      expect found(weld.find("violations.csv", filter)) == labels
     }
 
-    expect page_labels(weld.find("poses", "violations.any(^recorded_at = 2026-01-01)")) == "BCD"
+    expect found(weld.find("poses", "violations.any(^recorded_at = 2026-01-01)")) == "BCD"
   })
 }
 
@@ -75,8 +78,8 @@ test "a saved search finds the whole day, and keeps its text" {
   with_server(() => {
     (weld, filter) = (around_new_year(), "recorded_at = 2026-01-01")
     saved = weld.firm.admin.post("{weld.firm.path}/searches", search_json("new year", filter))
-    expect page_labels(weld.get("searches/{saved.text_at("id")}/violations")) == "BCD"
-    expect sheet_labels(weld.get("searches/{saved.text_at("id")}/violations.csv")) == "BCD"
+    expect found(weld.get("searches/{saved.text_at("id")}/violations")) == "BCD"
+    expect found(weld.get("searches/{saved.text_at("id")}/violations.csv")) == "BCD"
     expect weld.get("searches").text_at("items.0.filter") == filter
   })
 }
@@ -103,8 +106,8 @@ test "each pose is before, on or after any date, according to its own day" (date
     }
 
     for i, (symbol, mirrored) in [("<", ">"), ("=", "="), (">", "<")] {
-      expect page_labels(weld.find("poses", "recorded_at {symbol} {date}")) == expected[i]
-      expect page_labels(weld.find("poses", "{date} {mirrored} recorded_at")) == expected[i]
+      expect found(weld.find("poses", "recorded_at {symbol} {date}")) == expected[i]
+      expect found(weld.find("poses", "{date} {mirrored} recorded_at")) == expected[i]
     }
   })
 }

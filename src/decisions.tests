@@ -4,6 +4,7 @@ import sha256
 import tasks
 import server/scenarios
 import server/test_db
+import ./replies { page_field }
 import ./scenes { Station, Taught, add_station, clean_at, decision_json, flagged_at, with_server }
 
 with scenarios, Keys, keys.KeyChecks = scenes.database_password()
@@ -14,12 +15,6 @@ fn standing(station: Station, pose: Str) -> Text {
   ["status", "waived_by", "waiver_reason"]
     .filter_map(name => doc.at("violations").item(0).at(name).opt_text())
     .join(", ")
-}
-
-// One field of each decision on the first page of the pose's list.
-fn listed(station: Station, pose: Str, field: Str) -> List<Text> {
-  page = station.get("poses/{pose}/decisions")
-  List.filled_by(page.int_at("items.size"), i => page.text_at("items.{i}.{field}"))
 }
 
 fn stored_decisions() -> Int { test_db.rows("select id from decision").size }
@@ -45,7 +40,7 @@ test "a waiver covers its point at exactly those angles, now or later" {
 
     c = weld.teach(Taught { ..flagged_at("11:00"), elbow: 45_001 })
     expect standing(weld, c) == "open" and weld.get("poses/{c}").int_at("margin") == 2_501
-    expect listed(weld, c, "id") == []
+    expect page_field<Text>(weld.get("poses/{c}/decisions"), "id") == []
     expect standing(weld, weld.teach(flagged_at("12:00"))) == "waived, ann, Cable rerouted"
   })
 }
@@ -86,13 +81,14 @@ test "the newest decision counts, even after its maker leaves" {
     expect weld.decide(ann.client, a, decision_json("waive")).status() == 201
     expect weld.decide(bob.client, a, decision_json("waive")).text_at("code") == "not_open"
     expect weld.decide(bob.client, a, decision_json("reopen", "It chafes")).status() == 201
-    expect standing(weld, a) == "open" and listed(weld, a, "by") == ["bob", "ann"]
+    expect standing(weld, a) == "open"
+      and page_field<Text>(weld.get("poses/{a}/decisions"), "by") == ["bob", "ann"]
     expect weld.decide(bob.client, a, decision_json("reopen")).status() == 409
 
     expect weld.decide(bob.client, a, decision_json("waive", "Sleeved")).status() == 201
     expect weld.firm.admin.delete("{weld.firm.path}/people/{bob.id}").status() == 204
     expect standing(weld, a) == "waived, bob, Sleeved"
-    expect listed(weld, a, "by") == ["bob", "bob", "ann"]
+    expect page_field<Text>(weld.get("poses/{a}/decisions"), "by") == ["bob", "bob", "ann"]
   })
 }
 
@@ -122,7 +118,7 @@ test "a decision that's refused stores nothing" {
     fix = weld.teach(clean_at("10:00"))
     expect weld.decide(admin, fix, waive).status() == 400
     expect weld.decide(admin, a, waive).status() == 409
-    expect listed(weld, a, "id") == [] and stored_decisions() == 0
+    expect page_field<Text>(weld.get("poses/{a}/decisions"), "id") == [] and stored_decisions() == 0
 
     // Once it's superseded, a waived violation can't be reopened either.
     b = weld.teach(flagged_at("11:00"))
@@ -140,7 +136,8 @@ test "of ten people who waive a violation at once, one succeeds" {
     a = weld.teach(flagged_at("09:00"))
     statuses = tasks.map_index(10, i => weld.decide(people[i], a, decision_json("waive")).status())
     expect statuses.sorted() == [201] + List.filled(9, 409)
-    expect listed(weld, a, "action") == ["waive"] and stored_decisions() == 1
+    expect page_field<Text>(weld.get("poses/{a}/decisions"), "action") == ["waive"]
+      and stored_decisions() == 1
   })
 }
 
@@ -190,10 +187,7 @@ test "a pose's decisions come in pages, the newest first" {
     var after = ""
     for reasons in ["43", "21", "0"] {
       page = weld.get("poses/{pose}/decisions?limit=2&after={after}")
-      expect List
-          .filled_by(page.int_at("items.size"), i => page.text_at("items.{i}.reason"))
-          .join("")
-        == reasons
+      expect page_field<Text>(page, "reason").join("") == reasons
       if reasons == "0" { expect not page.contains(`"next"`) } else { after = page.text_at("next") }
     }
   })

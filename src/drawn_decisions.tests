@@ -7,6 +7,7 @@ import time
 import server/scenarios { TestClient, move_clock }
 import ./draws { pick }
 import ./plain_status { Decision, History, Standing, Teaching }
+import ./replies { page_field }
 import ./scenes { Station, Taught, add_station, decision_json, with_server }
 
 with scenarios, Keys, keys.KeyChecks = scenes.database_password()
@@ -112,8 +113,7 @@ fn Run.expect_pose(self, pose: Teaching) {
   }
 
   list = @stations[0].get("poses/{pose.id}/decisions")
-  expect List.filled_by(list.int_at("items.size"), i => list.text_at("items.{i}.id"))
-    == @history.covering(pose).map(made => copy made.id)
+  expect page_field<Text>(list, "id") == @history.covering(pose).map(made => copy made.id)
 }
 
 test "statuses agree with a plain history of teachings and decisions" (seed: u64) {

@@ -3,9 +3,10 @@
 import keys
 import tasks
 import server/scenarios { Reply }
+import ./replies { margins }
 import ./scenes {
-  CellController, Firm, Station, Taught, User, decision_json, flagged_at, margins, add_firm,
-  firm_with_poses, key_json, model_json, pose_json, search_json, with_field, with_server,
+  CellController, Firm, Station, Taught, User, decision_json, flagged_at, add_firm, firm_with_poses,
+  key_json, model_json, pose_json, search_json, with_field, with_server,
 }
 
 with scenarios, Keys, keys.KeyChecks = scenes.database_password()

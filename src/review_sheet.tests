@@ -3,19 +3,15 @@ import keys
 import server/scenarios { Reply }
 import ./arm { Table }
 import ./limits { Angle, Breakpoint }
+import ./replies { margins, sheet_column, sheet_rows }
 import ./scenes {
-  Station, Taught, add_firm, add_station, clean_at, decision_json, firm_with_poses, margins,
-  search_json, with_server,
+  Station, Taught, add_firm, add_station, clean_at, decision_json, firm_with_poses, search_json,
+  with_server,
 }
 
 with scenarios, Keys, keys.KeyChecks = scenes.database_password()
 
-fn rows_of(sheet: Reply) -> List<List<Text>> {
-  expect sheet.status() == 200 and sheet.header("content-type") == sheets.content_type
-  csv.rows(sheet.body, ',')
-}
-
-fn first_column(sheet: Reply) -> Text { rows_of(sheet).map(cells => copy cells[0]).join(" ") }
+fn first_column(sheet: Reply) -> Text { sheet_rows(sheet).map(cells => copy cells[0]).join(" ") }
 
 test "a sheet has the worst matches, the worst first" {
   with_server(() => {
@@ -37,7 +33,7 @@ test "a name can't run as a formula, and a negative angle stays a number" {
   with_server(() => {
     acme = add_firm("acme")
     _ = acme.add_controller(`Volt,"V"`, "=1+1").submit(acme.add_model("arm"), 90_000, -30_040)
-    rows = rows_of(acme.admin.get("{acme.path}/violations.csv"))
+    rows = sheet_rows(acme.admin.get("{acme.path}/violations.csv"))
     expect rows[0][..9].join(" ") == "margin joint angle lower upper model customer cell label"
     expect rows[1][..9].join("|") == `40|wrist|-30040|-30000|60000|arm|Volt,"V"|'=1+1|`
   })
@@ -49,7 +45,7 @@ test "a label that looks like a date isn't marked, but a formula inside one is" 
     _ = weld.teach(Taught { label: "MAR12", wrist: 93_000 })
     _ = weld.teach(Taught { label: "a,+b" })
     for unit in ["millidegrees", "degrees"] {
-      expect labels(weld.get("violations.csv?unit={unit}")) == "MAR12 a,'+b"
+      expect sheet_column(weld.get("violations.csv?unit={unit}"), "label") == ["MAR12", "a,'+b"]
     }
   })
 }
@@ -63,7 +59,7 @@ test "a sheet ends with each violation's status, and can have just the open ones
     _ = weld.teach(Taught { ..clean_at("10:00"), label: "P1" })
     ann = weld.firm.hire("ann", "quality").client
     expect weld.decide(ann, poses[1], decision_json("waive", "=ok")).status() == 201
-    expect rows_of(weld.get("violations.csv")).map(cells => "{cells[0]} {cells[13..].join(",")}")
+    expect sheet_rows(weld.get("violations.csv")).map(cells => "{cells[0]} {cells[13..].join(",")}")
       == [
         "margin status,waived_by,waiver_reason",
         "5000 superseded,,",
@@ -82,9 +78,9 @@ test "a sheet ends with each violation's status, and can have just the open ones
 const in_degrees_path = "violations.csv?unit=degrees"
 
 // Each row's margin, joint, angle, limits and model.
-fn beginnings(sheet: Reply) -> List<Text> { rows_of(sheet)[1..].map(cells => cells[..6].join(",")) }
-
-fn labels(sheet: Reply) -> Text { rows_of(sheet)[1..].map(cells => copy cells[8]).join(" ") }
+fn beginnings(sheet: Reply) -> List<Text> {
+  sheet_rows(sheet)[1..].map(cells => cells[..6].join(","))
+}
 
 // Teaches a pose of a new model, whose wrist has a fixed range.
 fn Station.teach_fixed(self, model: Str, lower: Angle, upper: Angle, wrist: Int) {
@@ -107,7 +103,7 @@ test "degrees change four columns of a sheet, and millidegrees none" {
     weld = add_station("acme")
     _ = weld.teach(Taught { wrist: 92_500 })
     usual = weld.get("violations.csv")
-    (rounded, exact) = (rows_of(weld.get(in_degrees_path)), rows_of(usual))
+    (rounded, exact) = (sheet_rows(weld.get(in_degrees_path)), sheet_rows(usual))
     expect rounded.map(cells => cells[..6].join(","))
       == ["margin_deg,joint,angle_deg,lower_deg,upper_deg,model", "2.5,wrist,92.5,-75.0,90.0,arm-6"]
     expect exact.map(cells => cells[..6].join(","))
@@ -164,10 +160,12 @@ test "a sheet in degrees is filtered, sorted and cut short in millidegrees" {
       _ = weld.teach(Taught { label, wrist })
     }
 
-    expect rows_of(weld.get(in_degrees_path))[1..].map(row => "{row[8]} {row[0]} {row[2]}")
-      == ["P3 5.0 95.0", "P2 2.6 92.6", "P1 2.6 92.6"]
-    expect labels(weld.get("{in_degrees_path}&limit=2")) == "P3 P2"
-    expect labels(weld.get("{in_degrees_path}&filter=margin%3E2585")) == "P3 P2"
+    sheet = weld.get(in_degrees_path)
+    expect sheet_column(sheet, "label") == ["P3", "P2", "P1"]
+    expect sheet_column(sheet, "margin_deg") == ["5.0", "2.6", "2.6"]
+    expect sheet_column(sheet, "angle_deg") == ["95.0", "92.6", "92.6"]
+    expect sheet_column(weld.get("{in_degrees_path}&limit=2"), "label") == ["P3", "P2"]
+    expect sheet_column(weld.get("{in_degrees_path}&filter=margin%3E2585"), "label") == ["P3", "P2"]
   })
 }
 
@@ -178,7 +176,7 @@ test "a sheet in degrees has waivers, and a saved search doesn't remember its un
     _ = weld.teach(Taught { label: "P2", wrist: 91_000 })
     ann = weld.firm.hire("ann", "quality").client
     expect weld.decide(ann, waived, decision_json("waive", "=ok")).status() == 201
-    row = copy rows_of(weld.get(in_degrees_path))[1]
+    row = copy sheet_rows(weld.get(in_degrees_path))[1]
     expect row[..3].join(",") == "3.0,wrist,93.0" and row[13..].join(",") == "waived,ann,'=ok"
 
     saved = weld.save_search(`status = "open"`)

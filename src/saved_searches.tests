@@ -1,6 +1,7 @@
 import keys
 import server/scenarios
-import ./scenes { add_firm, firm_with_poses, margins, search_json, with_server }
+import ./replies { margins }
+import ./scenes { add_firm, firm_with_poses, search_json, with_server }
 
 with scenarios, Keys, keys.KeyChecks = scenes.database_password()
 

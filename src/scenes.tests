@@ -44,6 +44,13 @@ pub fn add_firm_for(name: Str, admin: User) -> Firm {
   Firm { path: "/integrators/{id}", admin: admin.client, admin_id: admin.id }
 }
 
+pub fn Firm.get(self, path: Str) -> Reply { @admin.get("{@path}/{path}") }
+
+// `rest` has any other parameters, as in "sort=margin&limit=2".
+pub fn Firm.find(self, what: Str, filter: Str, rest: Str = "") -> Reply {
+  @get("{what}?filter={filter.percent_encode()}&{rest}")
+}
+
 // Returns the body that accepts the invitation.
 pub fn Firm.invite(self, admin: TestClient, role: Str) -> Text {
   sent = admin.post("{@path}/invitations", json.object().put("role", role).finish())
@@ -139,11 +146,6 @@ pub fn firm_with_poses(name: Str) -> Firm {
   firm
 }
 
-// The `margin` of each item on a page.
-pub fn margins(page: Reply) -> List<Int> {
-  List.filled_by(page.int_at("items.size"), i => page.int_at("items.{i}.margin"))
-}
-
 pub fn search_json(name: Str, filter: Str, sort: Str = "") -> Text {
   json.object().put("name", name).put("filter", filter).put("sort", sort).finish()
 }
@@ -184,11 +186,8 @@ pub fn Station.teach(self, pose: Taught) -> Text {
   @controller.client.post("/poses", pose.body(@model)).text_at("id")
 }
 
-pub fn Station.get(self, path: Str) -> Reply { @firm.admin.get("{@firm.path}/{path}") }
-
-pub fn Station.find(self, what: Str, filter: Str) -> Reply {
-  @get("{what}?filter={filter.percent_encode()}")
-}
+pub fn Station.get(self, path: Str) -> Reply { @firm.get(path) }
+pub fn Station.find(self, what: Str, filter: Str) -> Reply { @firm.find(what, filter) }
 
 pub fn decision_json(action: Str, reason: Str = "Cable rerouted", joint: Str = "wrist") -> Text {
   json.object().put("joint", joint).put("action", action).put("reason", reason).finish()

@@ -1,16 +1,12 @@
 import keys
 import tasks
-import server/scenarios { Reply }
+import server/scenarios
+import ./replies { margins }
 import ./scenes {
-  Firm, Station, Taught, add_firm, add_station, firm_with_poses, margins, pose_json, with_field,
-  with_server,
+  Firm, Station, Taught, add_firm, add_station, firm_with_poses, pose_json, with_field, with_server,
 }
 
 with scenarios, Keys, keys.KeyChecks = scenes.database_password()
-
-fn find(firm: Firm, what: Str, filter: Str, rest: Str = "") -> Reply {
-  firm.admin.get("{firm.path}/{what}?filter={filter.percent_encode()}&{rest}")
-}
 
 test "violations are found by model, cell, joint and margin, the worst first" {
   with_server(() => {
@@ -26,12 +22,12 @@ test "violations are found by model, cell, joint and margin, the worst first" {
       (`cell = "x' or '1' = '1"`, []),
     ]
     for (filter, expected) in cases {
-      page = find(acme, "violations", filter)
+      page = acme.find("violations", filter)
       expect margins(page) == expected and page.int_at("total") == expected.size
     }
 
-    expect margins(find(acme, "violations", "", "sort=joint,margin")) == [10, 20, 30, 40, 50]
-    expect margins(find(acme, "violations", "", "sort=cell,-margin")) == [40, 20, 50, 30, 10]
+    expect margins(acme.find("violations", "", "sort=joint,margin")) == [10, 20, 30, 40, 50]
+    expect margins(acme.find("violations", "", "sort=cell,-margin")) == [40, 20, 50, 30, 10]
   })
 }
 
@@ -46,11 +42,11 @@ test "poses are found by their own fields or their violations', the newest first
       (`violations.any(joint = "elbow" and margin > 10)`, [20]),
     ]
     for (filter, expected) in cases {
-      page = find(acme, "poses", filter)
+      page = acme.find("poses", filter)
       expect margins(page) == expected and page.int_at("total") == expected.size
     }
 
-    expect margins(find(acme, "poses", "", "sort=-margin")) == [50, 40, 30, 20, 0]
+    expect margins(acme.find("poses", "", "sort=-margin")) == [50, 40, 30, 20, 0]
   })
 }
 
@@ -81,7 +77,7 @@ test "poses and violations are found by their time and their label" {
     ]
     for what in ["poses", "violations"] {
       for (filter, expected) in cases {
-        page = find(acme, what, filter, "sort=-margin")
+        page = acme.find(what, filter, "sort=-margin")
         expect margins(page) == expected and page.int_at("total") == expected.size
       }
     }
@@ -94,7 +90,7 @@ test "pages have each match once, even where the sort order ties" {
     for (what, expected) in [("violations", [10, 20, 30, 40, 50]), ("poses", [0, 20, 30, 40, 50])] {
       var seen = List<Int>(), after = ""
       for is_last in [false, false, true] {
-        page = find(acme, what, "", "sort=model,label&limit=2&after={after}")
+        page = acme.find(what, "", "sort=model,label&limit=2&after={after}")
         expect page.int_at("total") == 5 and page.contains(`"next"`) != is_last
         seen.append(margins(page))
         if not is_last { after = page.text_at("next") }
@@ -165,11 +161,11 @@ test "a search that can't be run is refused" {
     acme = firm_with_poses("acme")
     for what in ["poses", "violations"] {
       for filter in ["margin >", `integrator != ""`, `margin = "far"`, "cell = \"\u{0}\""] {
-        expect find(acme, what, filter).status() == 400
+        expect acme.find(what, filter).status() == 400
       }
 
       for rest in ["sort=speed", "sort=,", "after=junk", "limit=0"] {
-        expect find(acme, what, "", rest).status() == 400
+        expect acme.find(what, "", rest).status() == 400
       }
     }
   })
@@ -189,17 +185,17 @@ test "a filter's size is counted as it was written" {
   with_server(() => {
     acme = firm_with_poses("acme")
     (what, term) = (each("poses", "violations"), each("margin = 1", "recorded_at = 2027-03-01"))
-    expect find(acme, what, List.filled(499, term).join(" or ")).status() == 200
-    expect find(acme, what, List.filled(500, term).join(" or ")).contains("more than 500")
-    expect find(acme, what, nested(50, term)).status() == 200
-    expect find(acme, what, nested(51, term)).status() == 400
+    expect acme.find(what, List.filled(499, term).join(" or ")).status() == 200
+    expect acme.find(what, List.filled(500, term).join(" or ")).contains("more than 500")
+    expect acme.find(what, nested(50, term)).status() == 200
+    expect acme.find(what, nested(51, term)).status() == 400
   })
 }
 
 test "searches that are sent at once all get their turn" {
   with_server(() => {
     firms = ["acme", "bolt", "cog", "dyn"].map(name => firm_with_poses(name))
-    pages = tasks.map_index(40, i => find(firms[i % 4], "violations", "margin > {i}"))
+    pages = tasks.map_index(40, i => firms[i % 4].find("violations", "margin > {i}"))
     for i, page in pages {
       expect margins(page) == [50, 40, 30, 20, 10].filter(margin => margin > i)
     }
