@@ -94,7 +94,7 @@ test "a revocation only succeeds again under its own idempotency key" {
     }
 
     expect admin.delete(path).status() == 404
-    expect weld.controller.submit(weld.model, 45_000, 0).status() == 401
+    expect weld.submit(45_000, 0).status() == 401
   })
 }
 

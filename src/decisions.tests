@@ -57,8 +57,8 @@ test "a waiver covers no other point, and no other joint" {
       expect weld.get("poses/{pose}").text_at("violations.1.status") == "open"
     }
 
-    other_cell = Station { ..copy weld, controller: weld.firm.add_controller("Volt", "weld-2") }
-    other_model = Station { ..copy weld, model: weld.firm.add_model("arm-7") }
+    other_cell = weld.in_new_cell("Volt", "weld-2")
+    other_model = weld.with_new_model("arm-7")
     for station in [other_cell, other_model, add_station("bolt")] {
       expect standing(station, station.teach(both)) == "open"
     }

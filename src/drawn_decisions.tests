@@ -36,11 +36,7 @@ fn new_run(name: Str) -> Run {
   weld = add_station(name)
   Run {
     people: [weld.firm.admin, weld.firm.hire("{name}-quality", "quality").client],
-    stations: [
-      copy weld,
-      Station { ..copy weld, controller: weld.firm.add_controller("Volt", "weld-2") },
-      Station { ..copy weld, model: weld.firm.add_model("arm-7") },
-    ],
+    stations: [copy weld, weld.in_new_cell("Volt", "weld-2"), weld.with_new_model("arm-7")],
   }
 }
 
@@ -48,8 +44,7 @@ fn Run.teach(edit self, edit rng: Rng) {
   station = if rng.chance(0.8) { copy @stations[0] } else { pick(edit rng, @stations) }
   label: Text? = pick(edit rng, [some("P1"), some("P1"), some("P1"), some("p1"), none])
   (at, (elbow, wrist)) = (pick(edit rng, times), pick(edit rng, angles))
-  body = Taught { at, label, elbow, wrist }.body(station.model)
-  receipt = station.controller.client.post("/poses", body)
+  receipt = station.send(Taught { at, label, elbow, wrist })
   @receipts[receipt.text_at("id")] = receipt.body
   @history.poses.push(Teaching {
     id: receipt.text_at("id"),

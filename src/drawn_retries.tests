@@ -6,7 +6,7 @@ import random { Rng }
 import server/scenarios { day, move_clock }
 import server/test_db
 import ./draws { pick }
-import ./scenes { add_firm, with_server }
+import ./scenes { add_station, with_server }
 
 with scenarios, Keys, keys.KeyChecks = scenes.database_password()
 
@@ -53,10 +53,9 @@ test "a pose is recorded once under each idempotency key, however it's spelled" 
   set_time_limit(5m)
   with_server(() => {
     var rng = random.new(seed)
-    acme = add_firm("acme")
-    poses = near_poses(acme.add_model("small"), acme.add_model("large"))
-    weld = acme.add_controller("Volt", "weld")
-    controllers = [acme.add_key(weld.cell_id, "renewed"), acme.add_controller("Volt", "glue"), weld]
+    weld = add_station("acme")
+    poses = near_poses(weld.model, weld.firm.add_model("arm-7"))
+    stations = [weld.with_new_key(), weld.in_new_cell("Volt", "glue"), weld]
 
     var receipts = Map<(Text, Text, Pose), Text>()  // By the cell and the idempotency key.
     var used_today = Map<(Text, Text), Pose>()  // By the controller's key and the idempotency key.
@@ -66,13 +65,13 @@ test "a pose is recorded once under each idempotency key, however it's spelled" 
         used_today = Map()
       }
 
-      (controller, pose) = (pick(edit rng, controllers), pick(edit rng, poses))
+      (station, pose) = (pick(edit rng, stations), pick(edit rng, poses))
       key: Text = pick(edit rng, ["P7", "P8"])
-      reply = controller.post_under(key, pose.spelled(edit rng))
-      if used_today.get_or_insert((controller.key_path, key), pose) != pose {
+      reply = station.post_under(key, pose.spelled(edit rng))
+      if used_today.get_or_insert((station.controller.key_path, key), pose) != pose {
         expect reply.status() == 409 and reply.text_at("code") == "key_reused"
       } else {
-        first = receipts.get_or_insert((controller.cell_id, key, pose), reply.body)
+        first = receipts.get_or_insert((station.controller.cell_id, key, pose), reply.body)
         expect reply.status() == 201 and reply.body == first
       }
 

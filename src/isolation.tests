@@ -5,8 +5,8 @@ import tasks
 import server/scenarios { Reply }
 import ./replies { margins }
 import ./scenes {
-  CellController, Firm, Station, Taught, User, decision_json, flagged_at, add_firm, firm_with_poses,
-  key_json, model_json, pose_json, search_json, with_field, with_server,
+  Station, Taught, User, decision_json, flagged_at, add_firm, firm_with_poses, key_json, model_json,
+  pose_json, search_json, with_server,
 }
 
 with scenarios, Keys, keys.KeyChecks = scenes.database_password()
@@ -30,27 +30,19 @@ fn ids_of_nothing() -> Ids {
 // prober's point at a later time, and waives both.
 fn add_rival() -> Ids {
   bolt = firm_with_poses("bolt")
-  (model, pack) = (bolt.add_model("secret"), bolt.add_controller("Ohm", "pack"))
-  pose = pack.client.post("/poses", with_field(pose_json(model, -777, 0), `"label":"secret"`))
+  pack = bolt.add_station("Ohm", "pack", "secret")
+  pose = pack.teach(Taught { label: "secret", at: none, elbow: -777, wrist: 0 })
   search = bolt.admin.post("{bolt.path}/searches", search_json("secret", "margin = 777"))
-  weld = Station {
-    firm: bolt,
-    controller: bolt.add_controller("Volt", "spare"),
-    model: bolt.add_model("spare"),
-  }
-
-  for id in [
-    pose.text_at("id"),
-    weld.teach(Taught { ..flagged_at("10:00"), elbow: -1, wrist: 0 }),
-  ] {
-    expect weld.decide(bolt.admin, id, decision_json("waive", "secret", "elbow")).status() == 201
+  spare = bolt.add_station("Volt", "spare", "spare")
+  for id in [copy pose, spare.teach(Taught { ..flagged_at("10:00"), elbow: -1, wrist: 0 })] {
+    expect spare.decide(bolt.admin, id, decision_json("waive", "secret", "elbow")).status() == 201
   }
 
   Ids {
     path: bolt.path,
-    model,
-    cell: pack.cell_id,
-    pose: pose.text_at("id"),
+    model: pack.model,
+    cell: pack.controller.cell_id,
+    pose,
     search: search.text_at("id"),
     person: bolt.admin_id,
   }
@@ -58,19 +50,18 @@ fn add_rival() -> Ids {
 
 // An integrator that looks for signs of others. `search` is one of its saved searches, and `pose`
 // has been waived, reopened and waived again.
-data Prober { firm: Firm, controller: CellController, model: Text, search: Text, pose: Text }
+data Prober { station: Station, search: Text, pose: Text }
 
 fn add_prober() -> Prober {
   firm = firm_with_poses("acme")
   search = firm.admin.post("{firm.path}/searches", search_json("all", "true")).text_at("id")
-  (controller, model) = (firm.add_controller("Volt", "spare"), firm.add_model("spare"))
-  spare = Station { firm, controller, model }
-  pose = spare.teach(Taught { elbow: -1, wrist: 0 })
+  station = firm.add_station("Volt", "spare", "spare")
+  pose = station.teach(Taught { elbow: -1, wrist: 0 })
   for action in ["waive", "reopen", "waive"] {
-    expect spare.decide(firm.admin, pose, decision_json(action, joint: "elbow")).status() == 201
+    expect station.decide(firm.admin, pose, decision_json(action, joint: "elbow")).status() == 201
   }
 
-  Prober { firm, controller, model, search, pose }
+  Prober { station, search, pose }
 }
 
 // Leaves out only the date.
@@ -138,11 +129,11 @@ fn Prober.search_for(self, ids: Ids) -> List<Text> {
     sheets.push("violations.csv?filter={filter.percent_encode()}")
   }
 
-  var replies = sheets.map(sheet => @firm.admin.get("{@firm.path}/{sheet}&limit=2"))
+  var replies = sheets.map(sheet => @station.get("{sheet}&limit=2"))
   for list in lists {
     var after = ""
     loop {
-      page = @firm.admin.get("{@firm.path}/{list}&limit=2&after={after}")
+      page = @station.get("{list}&limit=2&after={after}")
       replies.push(copy page)
       if not page.contains(`"next"`) { break }
       after = page.text_at("next")
@@ -155,9 +146,9 @@ fn Prober.search_for(self, ids: Ids) -> List<Text> {
 
 // Requests that have to be refused, with the same words whether or not the ids are real.
 fn Prober.get_refused(self, ids: Ids) -> List<Text> {
-  (admin, cell) = (@firm.admin, `{"customer":"Ohm","name":"pack"}`)
+  (admin, cell) = (@station.firm.admin, `{"customer":"Ohm","name":"pack"}`)
   var requests = List<(Text, Text, Text, Int)>()
-  for path in [@firm.path, ids.path] {
+  for path in [@station.firm.path, ids.path] {
     requests.append([
       ("GET", "{path}/poses/{ids.pose}", "", 404),
       ("GET", "{path}/poses/{ids.pose}/decisions", "", 404),
@@ -183,7 +174,7 @@ fn Prober.get_refused(self, ids: Ids) -> List<Text> {
       "filter=margin%3E", "filter=integrator!%3D''", "filter=violations.integrator!%3D''",
       "limit=0",
     ] {
-      requests.push(("GET", "{@firm.path}/{list}?{query}", "", 400))
+      requests.push(("GET", "{@station.firm.path}/{list}?{query}", "", 400))
       requests.push(("GET", "{ids.path}/{list}?{query}", "", 404))
     }
   }
@@ -198,7 +189,7 @@ fn Prober.get_refused(self, ids: Ids) -> List<Text> {
   // The second would show which joints the model has, if it were checked against them.
   pose = pose_json(ids.model, 0, 0)
   for body in [pose, pose.replace("wrist", "hand")] {
-    reply = @controller.client.post("/poses", body)
+    reply = @station.post(body)
     expect reply.status() == 400
     replies.push(all_of(reply))
   }
@@ -239,15 +230,15 @@ test "another integrator's names and poses stand in nobody's way" {
 
 // Two integrators with one admin, who made both of their keys. So the two have as much in common as
 // they can.
-fn add_twins() -> List<(Firm, CellController, Text)> {
+fn add_twins() -> List<Station> {
   acme = add_firm("acme")
   bolt = scenes.add_firm_for("bolt", User { id: acme.admin_id, client: acme.admin })
-  [acme, bolt].map(firm => (copy firm, firm.add_controller("Volt", "weld"), firm.add_model("arm")))
+  [acme, bolt].map(firm => firm.add_station("Volt", "weld", "arm"))
 }
 
-fn expect_margins(firm: Firm, expected: [Int]) {
+fn expect_margins(station: Station, expected: [Int]) {
   for list in ["poses", "violations"] {
-    page = firm.admin.get("{firm.path}/{list}?sort=margin")
+    page = station.get("{list}?sort=margin")
     expect margins(page) == expected and page.int_at("total") == expected.size
   }
 }
@@ -255,8 +246,8 @@ fn expect_margins(firm: Firm, expected: [Int]) {
 test "an idempotency key that one integrator has used is new to another" {
   with_server(() => {
     twins = add_twins()
-    ((acme, ours, our_model), (bolt, theirs, their_model)) = (twins[0], twins[1])
-    (our_pose, their_pose) = (pose_json(our_model, -1, 0), pose_json(their_model, -2, 0))
+    (ours, theirs) = (twins[0], twins[1])
+    (our_pose, their_pose) = (pose_json(ours.model, -1, 0), pose_json(theirs.model, -2, 0))
     their_receipt = theirs.post_under("P7", their_pose)
 
     // Their very request gets neither their reply, nor any sign that the key was used.
@@ -267,8 +258,8 @@ test "an idempotency key that one integrator has used is new to another" {
     expect our_receipt.status() == 201 and their_receipt.status() == 201
     expect ours.post_under("P7", our_pose).body == our_receipt.body
     expect theirs.post_under("P7", their_pose).body == their_receipt.body
-    expect_margins(acme, [1])
-    expect_margins(bolt, [2])
+    expect_margins(ours, [1])
+    expect_margins(theirs, [2])
   })
 }
 
@@ -276,14 +267,14 @@ test "two integrators retry under one idempotency key at the same time" {
   with_server(() => {
     twins = add_twins()
     receipts = simulate(only: [], () => tasks.map_index(4, i => {
-      (_, controller, model) = twins[i % 2]
-      controller.post_under("P7", pose_json(model, -1 - i % 2, 0))
+      station = twins[i % 2]
+      station.post_under("P7", pose_json(station.model, -1 - i % 2, 0))
     }))
 
     expect receipts.map(receipt => receipt.int_at("margin")) == [1, 2, 1, 2]
     expect receipts[0].body == receipts[2].body and receipts[1].body == receipts[3].body
-    expect_margins(twins[0].0, [1])
-    expect_margins(twins[1].0, [2])
+    expect_margins(twins[0], [1])
+    expect_margins(twins[1], [2])
   })
 }
 
@@ -308,31 +299,30 @@ test "two integrators' people may send the same request under one idempotency ke
 test "someone at two integrators sees just the one that the path names" {
   with_server(() => {
     twins = add_twins()
-    ((acme, ours, our_model), (bolt, theirs, their_model)) = (twins[0], twins[1])
+    (ours, theirs) = (twins[0], twins[1])
     for margin in [1, 3, 5] {
-      _ = ours.submit(our_model, -margin, 0)
-      _ = theirs.submit(their_model, -margin - 1, 0)
+      _ = ours.submit(-margin, 0)
+      _ = theirs.submit(-margin - 1, 0)
     }
 
-    expect_margins(acme, [1, 3, 5])
-    expect_margins(bolt, [2, 4, 6])
+    expect_margins(ours, [1, 3, 5])
+    expect_margins(theirs, [2, 4, 6])
 
     // A cursor is only a place in the order, whoever's page it came from.
     for list in ["poses", "violations"] {
-      page = bolt.admin.get("{bolt.path}/{list}?sort=margin&limit=1")
-      expect margins(acme.admin.get("{acme.path}/{list}?sort=margin&after={page.text_at("next")}"))
-        == [3, 5]
+      page = theirs.get("{list}?sort=margin&limit=1")
+      expect margins(ours.get("{list}?sort=margin&after={page.text_at("next")}")) == [3, 5]
     }
 
-    pose = bolt.admin.get("{bolt.path}/poses").text_at("items.0.id")
-    expect acme.admin.get("{acme.path}/poses/{pose}").status() == 404
-    expect ours.submit(their_model, 0, 0).status() == 400
+    pose = theirs.get("poses").text_at("items.0.id")
+    expect ours.get("poses/{pose}").status() == 404
+    expect ours.post(pose_json(theirs.model, 0, 0)).status() == 400
   })
 }
 
 test "two integrators decide at the same time, through one person" {
   with_server(() => {
-    stations = add_twins().map(((firm, controller, model)) => Station { firm, controller, model })
+    stations = add_twins()
     poses = stations.map(station => station.teach(Taught {}))
     replies = tasks.map_index(2, i => {
       stations[i].decide(stations[i].firm.admin, poses[i], decision_json("waive", "Reason {i}"))

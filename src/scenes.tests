@@ -123,10 +123,6 @@ pub fn CellController.submit(self, model_id: Str, elbow: Int, wrist: Int) -> Rep
   @client.post("/poses", pose_json(model_id, elbow, wrist))
 }
 
-pub fn CellController.post_under(self, key: Str, body: Str) -> Reply {
-  @client.with_header("idempotency-key", key).post("/poses", body)
-}
-
 // An integrator with five poses, a minute apart. Their violations' margins tell them apart.
 pub fn firm_with_poses(name: Str) -> Firm {
   firm = add_firm(name)
@@ -156,13 +152,35 @@ pub fn with_field(body: Str, field: Str) -> Text { "\{{field},{body[1..]}" }
 // A cell whose controller teaches points of one model.
 pub data Station { firm: Firm, controller: CellController, model: Text }
 
-pub fn add_station(name: Str) -> Station {
-  firm = add_firm(name)
-  Station {
-    controller: firm.add_controller("Volt", "weld-1"),
-    model: firm.add_model("arm-6"),
-    firm,
-  }
+pub fn add_station(name: Str) -> Station { add_firm(name).add_station("Volt", "weld-1", "arm-6") }
+
+pub fn Firm.add_station(self, customer: Str, cell: Str, model: Str) -> Station {
+  Station { firm: self, controller: @add_controller(customer, cell), model: @add_model(model) }
+}
+
+pub fn Station.in_new_cell(self, customer: Str, cell: Str) -> Station {
+  Station { ..copy self, controller: @firm.add_controller(customer, cell) }
+}
+
+pub fn Station.with_new_model(self, name: Str) -> Station {
+  Station { ..copy self, model: @firm.add_model(name) }
+}
+
+pub fn Station.with_new_key(self) -> Station {
+  Station { ..copy self, controller: @firm.add_key(@controller.cell_id, "renewed") }
+}
+
+pub fn Station.revoke_key(self) -> Reply { @firm.admin.delete(@controller.key_path) }
+
+// Sends a pose with no label and no time.
+pub fn Station.submit(self, elbow: Int, wrist: Int) -> Reply {
+  @controller.submit(@model, elbow, wrist)
+}
+
+pub fn Station.post(self, body: Str) -> Reply { @controller.client.post("/poses", body) }
+
+pub fn Station.post_under(self, key: Str, body: Str) -> Reply {
+  @controller.client.with_header("idempotency-key", key).post("/poses", body)
 }
 
 // By default its wrist is 2,500 past the limit. The scene begins a month after that day.
@@ -181,10 +199,10 @@ pub fn Taught.body(self, model_id: Str) -> Text {
   with_field(pose_json(model_id, @elbow, @wrist), details)
 }
 
+pub fn Station.send(self, pose: Taught) -> Reply { @post(pose.body(@model)) }
+
 // Returns the pose's id.
-pub fn Station.teach(self, pose: Taught) -> Text {
-  @controller.client.post("/poses", pose.body(@model)).text_at("id")
-}
+pub fn Station.teach(self, pose: Taught) -> Text { @send(pose).text_at("id") }
 
 pub fn Station.get(self, path: Str) -> Reply { @firm.get(path) }
 pub fn Station.find(self, what: Str, filter: Str) -> Reply { @firm.find(what, filter) }

@@ -149,7 +149,7 @@ test "a misspelled status finds nothing, and a misspelled parameter is ignored" 
 test "`contains` only ignores the case of ASCII letters" {
   with_server(() => {
     weld = add_station("acme")
-    skoda = Station { ..copy weld, controller: weld.firm.add_controller("ŠKODA", "weld-1") }
+    skoda = weld.in_new_cell("ŠKODA", "weld-1")
     for label in ["MAR12", "a,+b"] { _ = skoda.teach(Taught { label, at: none }) }
     expect skoda.find("violations", `customer contains "Škoda"`).int_at("total") == 2
     expect skoda.find("violations", `customer contains "škoda"`).int_at("total") == 0

@@ -38,8 +38,8 @@ test "only a later teaching of its own point supersedes a pose" {
   with_server(() => {
     weld = add_station("acme")
     a = weld.teach(flagged_at("09:00"))
-    other_cell = Station { ..copy weld, controller: weld.firm.add_controller("Volt", "weld-2") }
-    other_model = Station { ..copy weld, model: weld.firm.add_model("arm-7") }
+    other_cell = weld.in_new_cell("Volt", "weld-2")
+    other_model = weld.with_new_model("arm-7")
     for (station, pose) in [
       (other_cell, clean_at("10:00")),
       (other_model, clean_at("10:00")),
@@ -103,11 +103,11 @@ test "a retry isn't a new teaching" {
   with_server(() => {
     weld = add_station("acme")
     body = Taught { at: none }.body(weld.model)
-    receipt = weld.controller.post_under("P1", body)
+    receipt = weld.post_under("P1", body)
     wait(1s)
     _ = weld.teach(Taught { at: none, wrist: 89_000 })
     wait(1s)
-    expect weld.controller.post_under("P1", body).body == receipt.body
+    expect weld.post_under("P1", body).body == receipt.body
     expect is_superseded(weld, receipt.text_at("id"))
   })
 }
@@ -118,7 +118,7 @@ test "a pose that's taught again under its old idempotency key is taken for a re
     (bad, good) = (Taught { at: none }, Taught { at: none, wrist: 0 })
     replies = [("1", copy bad), ("2", good), ("1", bad)].map(((key, pose)) => {
       wait(1s)
-      weld.controller.post_under(key, pose.body(weld.model))
+      weld.post_under(key, pose.body(weld.model))
     })
 
     expect replies.all(reply => reply.status() == 201) and replies[2].body == replies[0].body
