@@ -1,20 +1,18 @@
 import keys
 import server/access_test { Customer }
 import server/scenarios
-import ./scenes { add_firm, firm_with_poses, pose_json, search_json, with_field, with_server }
+import ./scenes { Taught, add_firm, decision_json, firm_with_poses, search_json, with_server }
 
 with scenarios, Keys, keys.KeyChecks = scenes.database_password()
 
 fn set_up_integrator(name: Str) -> Customer {
   firm = add_firm(name)
-  (model, _) = (firm.add_model("{name} arm"), firm.add_model("{name} unused arm"))
-  weld = firm.add_controller("{name} customer", "{name} weld")
-  glue = firm.add_controller("{name} customer", "{name} glue")
-  details = `"label":"` + name + `","recorded_at":"2027-02-01T10:00:00Z"`
-  for cell in [weld, glue] {
-    pose = cell.client.post("/poses", with_field(pose_json(model, -1, 130_000), details))
-    waiver = scenes.decision_json("waive", "{name} reason", "elbow")
-    _ = firm.admin.post("{firm.path}/poses/{pose.text_at("id")}/decisions", waiver)
+  weld = firm.add_station("{name} customer", "{name} weld", "{name} arm")
+  glue = weld.in_new_cell("{name} customer", "{name} glue")
+  _ = firm.add_model("{name} unused arm")
+  for station in [weld, glue] {
+    pose = station.teach(Taught { label: name, elbow: -1, wrist: 130_000 })
+    _ = station.decide(firm.admin, pose, decision_json("waive", "{name} reason", "elbow"))
   }
 
   engineer = firm.hire("{name}-engineer", "engineer").client
@@ -24,18 +22,18 @@ fn set_up_integrator(name: Str) -> Customer {
 
   at = "/integrators/:integrator"
   Customer {
-    people: [firm.admin, engineer, quality, weld.client],
+    people: [firm.admin, engineer, quality, weld.controller.client],
     refused: [
       (quality, "POST PUT DELETE {at}/* except {at}/searches/* {at}/poses/:id/decisions"),
       (quality, "{at}/people/*"),
       (quality, "{at}/cells/:id/keys/*"),
       (engineer, "{at}/people/*"),
       (engineer, "{at}/invitations"),
-      (weld.client, "/* except /poses /accounts /session /healthz"),
+      (weld.controller.client, "/* except /poses /accounts /session /healthz"),
     ],
     leavers: [
       (spare.client, firm.admin.new_request("DELETE", "{firm.path}/people/{spare.id}", "")),
-      (glue.client, firm.admin.new_request("DELETE", glue.key_path, "")),
+      (glue.controller.client, firm.admin.new_request("DELETE", glue.controller.key_path, "")),
     ],
   }
 }

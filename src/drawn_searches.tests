@@ -9,7 +9,7 @@ import server/scenarios { Reply }
 import ./draws { pick }
 import ./plain_search { Filter, Item, Row, SortKey, Value, comes_before, written_order }
 import ./plain_status { Decision, History, Teaching }
-import ./scenes { Firm, add_firm, decision_json, pose_json, search_json, with_field, with_server }
+import ./scenes { Firm, Taught, add_firm, decision_json, search_json, with_server }
 
 with scenarios, Keys, keys.KeyChecks = scenes.database_password()
 
@@ -61,9 +61,6 @@ fn draw_registry(edit rng: Rng, name: Str, size: Int) -> Registry {
     at = pick(edit rng, times)
     elbow = pick(edit rng, [-100, -9, 0, 45_000, 90_000, 150_009])
     wrist = if i == 0 { 130_000 } else { pick(edit rng, [-120_010, -30_009, 0, 0, 60_100]) }
-    var body = with_field(pose_json(model_id, elbow, wrist), `"recorded_at":` + json.quote(at))
-    if label is some(text) { body = with_field(body, `"label":` + json.quote(text)) }
-
     details: Row = Map.of_pairs([
       ("model", :text(model)),
       ("model_id", :id(model_id)),
@@ -73,7 +70,7 @@ fn draw_registry(edit rng: Rng, name: Str, size: Int) -> Registry {
       ("label", if label is some(text) { :text(text) } else { :null }),
       ("recorded_at", :time(moment(at))),
     ])
-    receipt = controller.client.post("/poses", body)
+    receipt = controller.client.post("/poses", Taught { at, label, elbow, wrist }.body(model_id))
     registry.add(details, receipt)
     registry.history.poses.push(Teaching {
       id: receipt.text_at("id"),

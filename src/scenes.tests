@@ -114,9 +114,13 @@ pub fn Firm.add_key(self, cell_id: Str, client_name: Str) -> CellController {
   CellController { client, cell_id, key_path: "{path}/{made.text_at("id")}" }
 }
 
-pub fn pose_json(model_id: Str, elbow: Int, wrist: Int) -> Text {
+fn pose_object(model_id: Str, elbow: Int, wrist: Int) -> json.Writer {
   angles = json.object().put("shoulder", 0).put("elbow", elbow).put("wrist", wrist)
-  json.object().put("model_id", model_id).object("angles", angles).finish()
+  json.object().put("model_id", model_id).object("angles", angles)
+}
+
+pub fn pose_json(model_id: Str, elbow: Int, wrist: Int) -> Text {
+  pose_object(model_id, elbow, wrist).finish()
 }
 
 pub fn CellController.submit(self, model_id: Str, elbow: Int, wrist: Int) -> Reply {
@@ -145,9 +149,6 @@ pub fn firm_with_poses(name: Str) -> Firm {
 pub fn search_json(name: Str, filter: Str, sort: Str = "") -> Text {
   json.object().put("name", name).put("filter", filter).put("sort", sort).finish()
 }
-
-// Adds members to the front of a JSON object.
-pub fn with_field(body: Str, field: Str) -> Text { "\{{field},{body[1..]}" }
 
 // A cell whose controller teaches points of one model.
 pub data Station { firm: Firm, controller: CellController, model: Text }
@@ -195,8 +196,7 @@ pub fn flagged_at(time: Str) -> Taught { Taught { at: "2027-02-01T{time}:00Z" } 
 pub fn clean_at(time: Str) -> Taught { Taught { ..flagged_at(time), wrist: 89_000 } }
 
 pub fn Taught.body(self, model_id: Str) -> Text {
-  details = `"label":` + json.encode(@label) + `,"recorded_at":` + json.encode(@at)
-  with_field(pose_json(model_id, @elbow, @wrist), details)
+  pose_object(model_id, @elbow, @wrist).put("label", @label).put("recorded_at", @at).finish()
 }
 
 pub fn Station.send(self, pose: Taught) -> Reply { @post(pose.body(@model)) }

@@ -2,9 +2,7 @@ import keys
 import tasks
 import server/scenarios
 import ./replies { margins }
-import ./scenes {
-  Firm, Station, Taught, add_firm, add_station, firm_with_poses, pose_json, with_field, with_server,
-}
+import ./scenes { Taught, add_station, firm_with_poses, with_server }
 
 with scenarios, Keys, keys.KeyChecks = scenes.database_password()
 
@@ -52,16 +50,15 @@ test "poses are found by their own fields or their violations', the newest first
 
 test "poses and violations are found by their time and their label" {
   with_server(() => {
-    acme = add_firm("acme")
-    (weld, model) = (acme.add_controller("Volt", "weld"), acme.add_model("arm"))
-    for (margin, fields) in [
-      (4, `"label":"P1","recorded_at":"2027-01-31T23:59:59.999999Z"`),
-      (3, `"label":"p10","recorded_at":"2027-01-31T19:00:00-05:00"`),
-      (2, `"recorded_at":"2027-02-01T00:00:00.000001Z"`),
-      (1, `"label":"P_"`),  // It's recorded as it arrives, just after 09:00 on 2027-03-01.
+    weld = add_station("acme")
+    for pose in [
+      Taught { wrist: 90_004, label: "P1", at: "2027-01-31T23:59:59.999999Z" },
+      Taught { wrist: 90_003, label: "p10", at: "2027-01-31T19:00:00-05:00" },
+      Taught { wrist: 90_002, label: none, at: "2027-02-01T00:00:00.000001Z" },
+      // It arrives just after 09:00 on 2027-03-01.
+      Taught { wrist: 90_001, label: "P_", at: none },
     ] {
-      expect weld.client.post("/poses", with_field(pose_json(model, -margin, 0), fields)).status()
-        == 201
+      expect weld.send(pose).status() == 201
     }
 
     cases: List<(Str, List<Int>)> = [
@@ -77,7 +74,7 @@ test "poses and violations are found by their time and their label" {
     ]
     for what in ["poses", "violations"] {
       for (filter, expected) in cases {
-        page = acme.find(what, filter, "sort=-margin")
+        page = weld.firm.find(what, filter, "sort=-margin")
         expect margins(page) == expected and page.int_at("total") == expected.size
       }
     }
