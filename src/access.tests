@@ -1,7 +1,7 @@
 import keys
 import server/access_test { Customer }
 import server/scenarios
-import ./scenes { Taught, add_firm, decision_json, firm_with_poses, search_json, with_server }
+import ./scenes { Taught, add_firm, decision_json, search_json, with_server }
 
 with scenarios, Keys, keys.KeyChecks = scenes.database_password()
 
@@ -46,36 +46,4 @@ test "each route keeps integrators apart, and each role in its place" {
     :shared_input("POST /join", "code"),  // An invitation works for whoever has it.
     :untested("POST /integrators"),       // Only the operator may, as integrators.tests shows.
   ])
-}
-
-test "counts, pages and sheets don't change when another integrator's poses arrive" {
-  with_server(() => {
-    acme = firm_with_poses("acme")
-    saved = acme.admin.post("{acme.path}/searches", search_json("all", "true")).text_at("id")
-    var paths: List<Text> = [
-      "violations.csv",
-      "searches/{saved}/violations",
-      "searches/{saved}/violations.csv",
-    ]
-    for list in ["poses", "violations"] {
-      next = acme.admin.get("{acme.path}/{list}?limit=2").text_at("next")
-      for query in ["", "limit=2", "limit=2&after={next}", "filter=customer%3D'Volt'&sort=model"] {
-        paths.push("{list}?{query}")
-      }
-    }
-
-    before = paths.map(path => acme.admin.get("{acme.path}/{path}"))
-
-    // Its customers, cells and models have the same names, and its poses the same margins.
-    bolt = firm_with_poses("bolt")
-    for i, path in paths {
-      expect before[i].status() == 200
-      expect acme.admin.get("{acme.path}/{path}").body == before[i].body
-    }
-
-    pose = bolt.admin.get("{bolt.path}/poses").text_at("items.0.id")
-    expect acme.admin.get("{acme.path}/poses/{pose}").status() == 404
-    expect acme.admin.get("{acme.path}/poses?filter=id%3D'{pose}'").int_at("total") == 0
-    expect acme.admin.get("{acme.path}/violations?filter=pose_id%3D'{pose}'").int_at("total") == 0
-  })
 }

@@ -70,9 +70,10 @@ fn all_of(reply: Reply) -> Text {
   "{reply.status()} {headers} {reply.body}"
 }
 
-// Every page of each search, with its total and its cursor, and each sheet.
+// Each list and sheet, both whole and two rows at a time, with its totals and its cursors.
 fn Prober.search_for(self, ids: Ids) -> List<Text> {
   of_either: List<Text> = [
+    "",
     "true",
     `customer = "Volt"`,
     `customer = "Ohm" or cell = "pack" or model = "secret" or label = "secret"`,
@@ -129,7 +130,8 @@ fn Prober.search_for(self, ids: Ids) -> List<Text> {
     sheets.push("violations.csv?filter={filter.percent_encode()}")
   }
 
-  var replies = sheets.map(sheet => @station.get("{sheet}&limit=2"))
+  var replies = (sheets + lists).map(path => @station.get(path))
+  for sheet in sheets { replies.push(@station.get("{sheet}&limit=2")) }
   for list in lists {
     var after = ""
     loop {
@@ -206,7 +208,10 @@ test "no count, page, cursor or sheet depends on another integrator's poses or d
   with_server(() => {
     acme = add_prober()
     alone = acme.search_for(ids_of_nothing())
-    expect_same(alone, acme.search_for(add_rival()))
+    rival = add_rival()
+    expect_same(alone, acme.search_for(rival))
+    expect acme.station.find("poses", "id = '{rival.pose}'").int_at("total") == 0
+    expect acme.station.find("violations", "pose_id = '{rival.pose}'").int_at("total") == 0
   })
 }
 
