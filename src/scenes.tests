@@ -214,3 +214,9 @@ pub fn decision_json(action: Str, reason: Str = "Cable rerouted", joint: Str = "
 pub fn Station.decide(self, person: TestClient, pose: Str, body: Str) -> Reply {
   person.post("{@firm.path}/poses/{pose}/decisions", body)
 }
+
+// Whether that's how many are stored, for all integrators together.
+pub fn has_rows(poses: Int, violations: Int) -> Bool {
+  test_db.rows("select id from pose").size == poses
+    and test_db.rows("select joint from violation").size == violations
+}
