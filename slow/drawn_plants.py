@@ -8,7 +8,7 @@ from pathlib import Path
 
 sys.path.insert(0, str(Path(__file__).resolve().parent.parent / "test"))
 from drawn_search_times import check_plants
-from plants import Plant
+from support.plants import Plant
 
 JOINTS = ("wrist", "hand", "finger")
 

@@ -8,7 +8,7 @@ import time
 from pathlib import Path
 
 sys.path.insert(0, str(Path(__file__).resolve().parent.parent / "test"))
-from run import Integrator, add_pinned_model, psql, start
+from support.server import Integrator, add_pinned_model, psql, serving
 
 OLD_POSES = """
     insert into pose (integrator, cell_id, model_id, recorded_at, angles, flagged, margin)
@@ -20,8 +20,7 @@ OLD_POSES = """
 
 
 def main():
-    server = start()
-    try:
+    with serving():
         add_pinned_model(Integrator("old"), "arm", ["a", "b"])
         psql(OLD_POSES)
         psql("analyze pose, violation")  # Those rows only counted as changes once they were committed.
@@ -33,9 +32,6 @@ def main():
             began = time.monotonic()
             assert new.get(path)["total"] == 10_000
             assert (took := time.monotonic() - began) < 2, f"{path} took {took:.0f} s"
-    finally:
-        server.kill()
-        server.wait()
 
 
 if __name__ == "__main__":

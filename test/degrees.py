@@ -6,7 +6,9 @@ import random
 from concurrent.futures import ThreadPoolExecutor
 from decimal import ROUND_CEILING, ROUND_FLOOR, ROUND_HALF_UP, Decimal
 
-from run import Integrator, check_random_models, check_widest_sheet, start
+from support.random_models import check_random_models
+from support.server import Integrator, serving
+from support.sheets import check_widest_sheet
 
 
 def in_degrees(row):
@@ -35,16 +37,12 @@ def check_degrees(firm):
 
 
 def main():
-    server = start()
-    try:
+    with serving():
         acme, bolt = Integrator("acme"), Integrator("bolt")
         check_random_models(acme, random.Random(1))
         check_degrees(acme)
         check_widest_sheet(bolt)
         check_degrees(bolt)
-    finally:
-        server.kill()
-        server.wait()
 
 
 if __name__ == "__main__":

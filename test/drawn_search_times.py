@@ -5,8 +5,8 @@ import random
 from collections import Counter
 from types import SimpleNamespace
 
-from plants import Plant, check_search, empty_database
-from run import Integrator
+from support.plants import Plant, check_search
+from support.server import Integrator, serving_afresh
 
 ON_VIOLATION = {
     **{f'status = "{name}"': lambda v, name=name: v.status == name for name in ["open", "waived", "superseded"]},
@@ -75,7 +75,7 @@ def draw_filter(rng):
 
 
 def check_plants(plants, rng, searches):
-    with empty_database():
+    with serving_afresh():
         for i, plant in enumerate(plants):
             firm, kinds = Integrator(f"firm{i}"), list(kinds_of_pose(plant))
             plant.store(firm)

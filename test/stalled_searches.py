@@ -2,8 +2,8 @@
 # Searches for poses that Postgres is apt to plan badly, each on the data where it does.
 from urllib.parse import quote
 
-from plants import Plant, check_search, empty_database
-from run import Integrator
+from support.plants import Plant, check_search
+from support.server import Integrator, serving_afresh
 
 
 def check_other_statuses(firm):
@@ -33,5 +33,5 @@ def check_many_cells(firm):
 
 if __name__ == "__main__":
     for check in [check_other_statuses, check_nothing_open, check_many_cells]:
-        with empty_database():
+        with serving_afresh():
             check(Integrator("acme"))

@@ -1,13 +1,10 @@
 # Large sets of poses, for timing searches. They're stored by plain SQL, since sending them takes minutes.
 import json
-import os
-import subprocess
 import time
-from contextlib import contextmanager
 from dataclasses import dataclass
 from urllib.parse import quote
 
-from run import psql, start
+from .server import psql, select_one
 
 ARM_6 = [{"at": 0, "lower": -120_000, "upper": 120_000}, {"at": 90_000, "lower": -30_000, "upper": 60_000}]
 
@@ -57,10 +54,6 @@ class Plant:
         return json.dumps({"elbow": 45_000, **dict.fromkeys(self.joints, angle)})
 
 
-def select_one(query):
-    return subprocess.check_output(["psql", "-Atc", query, os.environ["DATABASE_URL"]], text=True).strip()
-
-
 def autovacuum(firm):
     """Analyzes just the tables for which the integrator's rows would make Postgres do so."""
     for table in ["cell", "model", "pose", "violation", "point", "decision"]:
@@ -74,18 +67,6 @@ def autovacuum(firm):
         is_due = f"select {added} > {threshold} + {share} * greatest(reltuples, 0) from pg_class"
         if select_one(f"{is_due} where oid = '{table}'::regclass") == "t":
             psql(f"vacuum analyze {table}")
-
-
-@contextmanager
-def empty_database():
-    """Serves from a database with no rows, and no statistics of earlier ones."""
-    psql("set client_min_messages = warning; drop schema public cascade; create schema public")
-    server = start()
-    try:
-        yield
-    finally:
-        server.kill()
-        server.wait()
 
 
 def check_search(firm, filter, total):
