@@ -3,12 +3,11 @@
 # longest sheet of the widest names.
 import csv
 import random
-from concurrent.futures import ThreadPoolExecutor
 from decimal import ROUND_CEILING, ROUND_FLOOR, ROUND_HALF_UP, Decimal
 
 from support.random_models import check_random_models
 from support.server import Integrator, serving
-from support.sheets import check_widest_sheet
+from support.sheets import check_widest_sheet, longest_sheets
 
 
 def in_degrees(row):
@@ -27,13 +26,10 @@ def in_degrees(row):
 
 
 def check_degrees(firm):
-    """Several people download the longest sheet in degrees at once."""
-    path = "/violations.csv?limit=10000"
-    expected = [in_degrees(row) for row in csv.DictReader(firm.get(path).splitlines())]
+    expected = [in_degrees(row) for row in csv.DictReader(firm.get("/violations.csv?limit=10000").splitlines())]
     assert expected
-    with ThreadPoolExecutor(3) as pool:
-        for sheet in pool.map(firm.get, [path + "&unit=degrees"] * 3):
-            assert [list(row.items()) for row in csv.DictReader(sheet.splitlines())] == expected
+    for rows in longest_sheets(firm, "unit=degrees"):
+        assert [list(row.items()) for row in rows] == expected
 
 
 def main():

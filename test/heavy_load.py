@@ -4,12 +4,11 @@ import csv
 import http.client
 import select
 import time
-from concurrent.futures import ThreadPoolExecutor
 from contextlib import contextmanager
 from urllib.parse import quote
 
-from support.server import PORT, Integrator, add_pinned_model, call, psql, serving
-from support.sheets import check_widest_sheet
+from support.server import PORT, Integrator, add_pinned_model, psql, serving
+from support.sheets import WIDE_JOINTS, check_widest_sheet, longest_sheets, teach_widest
 
 
 def check_largest_sheet(firm):
@@ -21,18 +20,14 @@ def check_largest_sheet(firm):
 
 
 def check_widest_waivers(firm):
-    """The same, where each row also has the longest reason. One pose's waivers cover its 99 twins."""
-    wide, reason = "\N{ROBOT FACE}" * 100, "\N{WRENCH}" * 500
-    joints = [chr(0x20000 + i) + wide[1:] for i in range(100)]
-    model_id = add_pinned_model(firm, wide, joints)
-    call(firm.token, "PUT", f"{firm.path}/cells/{firm.cell_id}", {"customer": wide, "name": wide}, 204)
-    poses = firm.submit(model_id, [dict.fromkeys(joints, 1)] * 100, label=wide, recorded_at="2026-01-01T00:00:00Z")
-    for joint in joints:
+    """Each row of the widest sheet also has the longest reason. One pose's waivers cover its 99 twins."""
+    reason = "\N{WRENCH}" * 500
+    poses = teach_widest(firm, [1] * 100, recorded_at="2026-01-01T00:00:00Z")
+    for joint in WIDE_JOINTS:
         firm.post(f"/poses/{poses[0]['id']}/decisions", {"joint": joint, "action": "waive", "reason": reason})
-    assert [item["joint"] for item in firm.get(f"/poses/{poses[1]['id']}/decisions")["items"]] == joints[::-1]
-    with ThreadPoolExecutor(3) as pool:
-        for sheet in pool.map(firm.get, ["/violations.csv?limit=10000"] * 3):
-            assert [row["waiver_reason"] for row in csv.DictReader(sheet.splitlines())] == [reason] * 10_000
+    assert [item["joint"] for item in firm.get(f"/poses/{poses[1]['id']}/decisions")["items"]] == WIDE_JOINTS[::-1]
+    for rows in longest_sheets(firm):
+        assert [row["waiver_reason"] for row in rows] == [reason] * 10_000
 
 
 def check_many_teachings(firm):
