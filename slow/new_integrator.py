@@ -8,30 +8,20 @@ import time
 from pathlib import Path
 
 sys.path.insert(0, str(Path(__file__).resolve().parent.parent / "test"))
+from support.plants import store_flagged_poses
 from support.server import Integrator, add_pinned_model, psql, serving
-
-OLD_POSES = """
-    insert into pose (integrator, cell_id, model_id, recorded_at, angles, flagged, margin)
-    select integrator, cell.id, model.id, now(), jsonb_build_object('a', 0, 'b', n), true, n
-    from cell join model using (integrator), generate_series(1, 150000) n;
-    insert into violation select integrator, id, 'b', margin, 0, 0, margin from pose;
-    analyze pose, violation
-"""
 
 
 def main():
     with serving():
-        add_pinned_model(Integrator("old"), "arm", ["a", "b"])
-        psql(OLD_POSES)
-        psql("analyze pose, violation")  # Those rows only counted as changes once they were committed.
+        store_flagged_poses(Integrator("old"), 150_000)
+        psql("analyze pose, violation")
 
         new = Integrator("new")
         new.submit(add_pinned_model(new, "arm", ["a", "b"]), [{"a": 0, "b": n + 1} for n in range(10_000)])
         time.sleep(90)  # Autovacuum looks at each database once a minute.
         for path in ["/violations", "/poses?filter=violations.margin%3E0"]:
-            began = time.monotonic()
-            assert new.get(path)["total"] == 10_000
-            assert (took := time.monotonic() - began) < 2, f"{path} took {took:.0f} s"
+            assert new.get_within(2, path)["total"] == 10_000
 
 
 if __name__ == "__main__":

@@ -7,6 +7,7 @@ import time
 from contextlib import contextmanager
 from urllib.parse import quote
 
+from support.plants import store_flagged_poses
 from support.server import PORT, Integrator, add_pinned_model, psql, serving
 from support.sheets import WIDE_JOINTS, check_widest_sheet, longest_sheets, teach_widest
 
@@ -32,17 +33,14 @@ def check_widest_waivers(firm):
 
 def check_many_teachings(firm):
     """100,000 flagged poses, stored by plain SQL. Three points have 10,000 each, and 400 share the rest."""
-    model_id = add_pinned_model(firm, "arm", ["a", "b"])
-    psql(f"""
-        insert into pose (integrator, cell_id, model_id, label, recorded_at, angles, flagged, margin)
-        select integrator, '{firm.cell_id}', id,
-          coalesce((array['in turn', 'at once', 'for ever'])[(n + 9999) / 10000], 'P' || n % 400),
-          case when n between 10001 and 20000 then '2026-01-01' when n = 20001 then '2099-01-01'
-            else timestamptz '2026-01-01' - n * interval '1 second' end,
-          jsonb_build_object('a', 0, 'b', n), true, n
-        from model, generate_series(1, 100000) n where id = '{model_id}';
-        insert into violation
-        select integrator, id, 'b', margin, 0, 0, margin from pose where model_id = '{model_id}'""")
+    store_flagged_poses(
+        firm,
+        100_000,
+        label="coalesce((array['in turn', 'at once', 'for ever'])[(n + 9999) / 10000], 'P' || n % 400)",
+        recorded_at="""
+            case when n between 10001 and 20000 then '2026-01-01' when n = 20001 then '2099-01-01'
+            else timestamptz '2026-01-01' - n * interval '1 second' end""",
+    )
     psql("analyze pose, violation, point")
     for item in firm.get("/violations?filter=" + quote('label = "at once"'))["items"]:
         firm.post(f"/poses/{item['pose_id']}/decisions", {"joint": "b", "action": "waive", "reason": "Accepted"})
@@ -54,10 +52,8 @@ def check_many_teachings(firm):
         ("/poses?filter=" + quote("not superseded"), current),
         (f"/violations.csv?limit=10000&filter={is_open}", 10_000),
     ]:
-        began = time.monotonic()
-        found = firm.get(path)
+        found = firm.get_within(5, path)
         assert (found.count("\n") - 1 if ".csv" in path else found["total"]) == total, path
-        assert (took := time.monotonic() - began) < 5, f"{path} took {took:.0f} s"
 
 
 @contextmanager

@@ -8,6 +8,7 @@ import subprocess
 import time
 from concurrent.futures import ThreadPoolExecutor
 from contextlib import contextmanager
+from urllib.parse import unquote
 
 PORT = int(os.environ["PORT"])
 PASSWORD = "a password for tests"
@@ -81,6 +82,13 @@ class Integrator:
 
     def get(self, path):
         return call(self.token, "GET", self.path + path)
+
+    def get_within(self, seconds, path):
+        began = time.monotonic()
+        reply = self.get(path)
+        took = time.monotonic() - began
+        assert took < seconds, f"{unquote(path)} took {took:.1f} s"
+        return reply
 
     def post(self, path, body, status=201):
         return call(self.token, "POST", self.path + path, body, status)
