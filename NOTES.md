@@ -14,40 +14,46 @@
 11. A sheet in degrees has the same violations, in the same order, as that sheet in millidegrees. It never shows a margin that's smaller than the real one, or a tenth of a degree or more larger.
 
 ## Other rules
+These add to what SPEC.md and README.md say.
+
+### Models and poses
 - Angles and limits are within ±1,000,000,000 millidegrees. A joint that's exactly on its limit is within it.
-- Beyond a table's first or last breakpoint, the nearest breakpoint's limits hold. They aren't extrapolated, and the driving joint isn't flagged for it.
-- A joint that no table limits is never flagged. A table with one breakpoint gives a joint a fixed range.
-- Several tables may limit one joint, and it has to be within all of them.
+- A joint has to be within all of its tables, and one that has none is never flagged. A table with one breakpoint gives a joint a fixed range.
+- Rounding inwards, or two tables that disagree, can leave a joint's range empty. Every angle is then flagged, and its margin is from the limit that it's furthest past.
 - A model has 1 to 100 joints, and its request at most 1 MiB. Any other request has at most 64 KiB.
 - A model can't be changed, so a revision is a new model. One that has poses can't be deleted (409).
-- A pose has an angle for each of its model's joints, and no others. A cell may submit poses for any of its integrator's models.
-- The reply to a pose lists its violations in the order of the model's joints, and a stored pose lists the worst first.
-- Rounding inwards, or two tables that disagree, can leave a joint's range empty. Every angle is then flagged, and its margin is from the limit that it's furthest past.
-- A retry is the same pose from the same cell under the same idempotency key. It gets the first reply, however late it comes, however its JSON is laid out and whichever of the cell's keys sends it. But a controller's key that has used an idempotency key in the last day gets 409 for any other pose under it. An empty idempotency key gets 400.
-- A pose's idempotency key lasts as long as the pose. To record an identical pose again, a controller has to send a new one, or none. So one whose keys restart, and that sends no `recorded_at`, gets 201 for a repeated pose that isn't stored again.
-- Poses, cells and integrators can't be deleted, and there's no quota.
+- A cell may submit poses for any of its integrator's models.
+- A stored pose lists its worst violation first, unlike the reply to its controller.
 - A pose's `recorded_at` is in the years 1 to 9999, and is the time that it arrived if it's left out.
-- Poses with the same cell, model and label are teachings of one point, and a pose with no label is a point by itself. A pose is superseded when another of its point has a later `recorded_at` that isn't in the future. Equal times supersede neither, and a retry isn't a new teaching.
-- A decision waives or reopens one joint's violation in every pose of its point that has exactly the same angles, now or later. The newest one that covers a violation counts, under its maker's name even after they leave.
-- A violation is superseded if its pose is, else waived if the decision that counts is a waiver, else open. It only has `waived_by` and `waiver_reason` while it's waived.
-- Only an open violation can be waived, and only a waived one reopened (409). So a superseded one can be neither, though its pose still lists the decisions that cover it.
-- Violations can be filtered and sorted by their pose's `superseded`, but only show their `status`.
-- Statuses sort by their names: open, superseded, waived.
+- Poses, cells and integrators can't be deleted, and there's no quota.
+
+### Retries
+- A retry gets the first reply, however late it comes, however its JSON is laid out and whichever of the cell's keys sends it. To record an identical pose again, a controller has to send a new idempotency key, or none.
+- A controller's key that has used an idempotency key in the last day gets 409 for any other pose under it. An empty idempotency key gets 400.
+
+### Decisions
+- A decision still counts after its maker leaves, and keeps their name.
+- A superseded violation has no `waived_by` or `waiver_reason`, though its pose still lists the decisions that cover it.
+
+### Names
 - A name or a label has 1 to 100 characters, isn't blank and has no character below a space. A decision's reason is like a name, with up to 500 characters. Names are compared exactly, apart from accounts', which ignore case.
 - A model's or a saved search's name is unique in its integrator, and a cell's for its customer. A customer is just a name on its cells.
 - Renaming a cell or its customer renames it in its earlier poses too.
-- The operator adds an integrator with its first admin, and admins invite the rest. There's no password reset: someone who forgets theirs opens a new account and is invited again. An integrator should therefore have two admins.
-- Anyone may open an account, which reaches nothing until it has a role. An account may have roles at several integrators. The operator has none unless one is given.
+
+### People and keys
+- An account reaches nothing until it has a role, and may have roles at several integrators. The operator has none unless one is given.
+- There's no password reset: someone who forgets theirs opens a new account and is invited again. An integrator should therefore have two admins.
 - An invitation works once, for whoever has its code, for a week, and only while its sender is an admin.
 - An integrator's last admin can't be removed or demoted (409).
-- A cell's key goes on working after its maker leaves. Revoking a key that the named cell doesn't have gets the same 404 whether it's another cell's, another integrator's, already revoked or unknown.
+- A cell's key goes on working after its maker leaves.
+- Revoking a key that the named cell doesn't have gets the same 404 whether it's another cell's, another integrator's, already revoked or unknown. But a revocation that's repeated under its own idempotency key within a day gets 204 again.
+
+### Searches and sheets
+- A page has at most 200 poses or violations, or 100 of anything else.
+- Statuses sort by their names: open, superseded, waived.
 - A date in a filter is in the years 1 to 9999. It only stands for a whole day beside `recorded_at`, and is midnight if it's compared with a time that's written out.
 - Saved searches are shared: anyone at the integrator may run or delete them. One that couldn't be run isn't saved.
-- A sheet always has the worst matches first, whatever order its saved search has. Text that a spreadsheet would run as a formula, or change as a number, gets a ' before it. Text that looks like a date or a time, such as `MAR12`, `DEC-1` or `10 AM`, is written as it is.
-- A sheet's `unit` is "millidegrees", as it is if it's left out, or "degrees". Any other, even an empty one, gets 400. Filters, models, poses and JSON replies are always in millidegrees.
-- In degrees, a lower limit is rounded up to a tenth and an upper limit down. So a range with no whole tenth in it shows as empty, with its lower limit above its upper.
-- In degrees, a margin is rounded up to a tenth. An angle is rounded to the nearest, and a half away from zero, but is at least 0.1 past the shown limit that it broke (or broke by more). Each is rounded from its own millidegrees, so a margin can differ by 0.1 from the gap between the shown angle and limit.
-- An unknown query parameter is ignored, so `?joint=elbow` in place of `?filter=joint = "elbow"` returns every violation.
-- A page has at most 200 poses or violations, or 100 of anything else.
-- A search for poses with a few conditions on their violations, negated or not, takes about a second, and under 5, among up to 100,000 poses in 1 to 40 cells and models. That needs no upkeep of the database by hand.
-- Each server runs 3 of an integrator's searches and sheets at once, and 8 in all. The rest wait their turn. One that takes over 30 seconds, counting that wait, gets 504.
+- A sheet always has the worst matches first, whatever order its saved search has.
+- In degrees, a range with no whole tenth in it shows as empty, with its lower limit above its upper.
+- In degrees, an angle that's halfway between tenths is rounded away from zero. Any angle is at least 0.1 past the shown limit that it broke, or broke by more.
+- Each server runs 3 of an integrator's searches and sheets at once, and 8 in all. The rest wait their turn.
